@@ -1,0 +1,15 @@
+# Notes
+
+## Open questions about the spec
+- **Which cells score?** Taken as the grass that the herd can still walk to, with its own cell. A herder's cell doesn't score, nor does grass that's shut off from both the herd and the edge.
+- **When has the herd escaped?** Taken as soon as it steps on an edge cell. A herder may stand on one.
+- **Do rocks and water differ?** Only in looks. Neither the herd nor a herder can stand on them.
+- **How small is a small map, and how many are a few?** Taken as 8 to 16 cells a side, and 3 to 8 herders. The herd stands on one cell.
+
+## Rules that must always hold
+1. With the herders where the key puts them, the herd has no route to the edge.
+2. The key uses no more herders than the puzzle allows, and each stands on grass, away from the herd's cell.
+3. Nobody can beat the best score.
+4. Every score that's printed can be achieved exactly.
+5. The key shades just the cells that the herd can walk to, on the same map as the puzzle.
+6. The same seed and options always make the same puzzle.

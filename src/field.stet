@@ -1,0 +1,51 @@
+// The map: a grid of grass, rocks and water, with the herd on one cell.
+
+// Cells are numbered from 0, in reading order.
+pub type Cell = Int
+pub type Ground = grass | rock | water
+pub type Direction = up | right | down | left
+
+pub data Grid { width: Size, height: Size } where width > 0 and height > 0
+
+pub data Field { grid: Grid, ground: List<Ground>, herd: Cell }
+  where ground.size == grid.width * grid.height, ground.get(herd) == :grass
+
+pub fn Grid.row(self, cell: Cell) -> Int { cell / @width }
+
+pub fn Grid.column(self, cell: Cell) -> Int { cell % @width }
+
+pub spec fn Grid.has(self, cell: Cell) -> Bool { 0 <= cell < @width * @height }
+
+// Whether two cells share a side.
+pub fn Grid.is_beside(self, a: Cell, b: Cell) -> Bool {
+  (@row(a) - @row(b)).abs() + (@column(a) - @column(b)).abs() == 1
+}
+
+pub fn Grid.is_edge(self, cell: Cell) -> Bool {
+  @row(cell) == 0 or @row(cell) == @height - 1 or @column(cell) == 0 or @column(cell) == @width - 1
+}
+
+// Returns none for a step that would leave the map.
+pub fn Grid.step(self, cell: Cell, direction: Direction) -> Cell? {
+  claim if @has(cell) and result is some(next) { @has(next) and @is_beside(cell, next) }
+
+  match direction {
+    :up if @row(cell) > 0 => cell - @width
+    :right if @column(cell) < @width - 1 => cell + 1
+    :down if @row(cell) < @height - 1 => cell + @width
+    :left if @column(cell) > 0 => cell - 1
+    else => none
+  }
+}
+
+pub fn Grid.neighbors(self, cell: Cell) -> List<Cell> {
+  claim if @has(cell) {
+    every other: Cell {
+      result.has(other) == (@has(other) and @is_beside(cell, other))
+    }
+  }
+
+  Direction.all.filter_map(direction => @step(cell, direction))
+}
+
+pub fn Field.is_grass(self, cell: Cell) -> Bool { @ground.get(cell) == :grass }

@@ -1,0 +1,22 @@
+import ./sketch { sketch }
+
+//  0  1  2  3
+//  4  5  6  7
+//  8  9 10 11
+const small = Grid { width: 4, height: 3 }
+
+test "steps go across or down, and never wrap around" {
+  expect small.neighbors(5) == [1, 6, 9, 4]
+  expect small.neighbors(3) == [7, 2]
+  expect small.neighbors(8) == [4, 9]
+}
+
+test "the edge is the outer ring" {
+  cell = each(0..12)
+  expect small.is_edge(cell) == (cell != 5 and cell != 6)
+}
+
+test "only grass on the map is grass" {
+  field = sketch("#H~.")
+  expect [-1, 0, 1, 2, 3, 4].filter(cell => field.is_grass(cell)) == [1, 3]
+}

@@ -17,7 +17,7 @@ pub fn Grid.column(self, cell: Cell) -> Int { cell % @width }
 pub spec fn Grid.has(self, cell: Cell) -> Bool { 0 <= cell < @width * @height }
 
 // Whether two cells share a side.
-pub fn Grid.is_beside(self, a: Cell, b: Cell) -> Bool {
+pub spec fn Grid.is_beside(self, a: Cell, b: Cell) -> Bool {
   (@row(a) - @row(b)).abs() + (@column(a) - @column(b)).abs() == 1
 }
 

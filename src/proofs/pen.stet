@@ -8,7 +8,7 @@ spec fn is_explored(field: Field, herders: [Cell], reached: [Bool], cell: Cell) 
   }
 }
 
-proof fn one_step_further(field: Field, herders: [Cell], from: Cell, to: Cell) {
+pub proof fn one_step_further(field: Field, herders: [Cell], from: Cell, to: Cell) {
   require can_reach(field, herders, from), is_step(field, from, to), is_open(field, herders, to)
   claim can_reach(field, herders, to)
 

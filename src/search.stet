@@ -1,0 +1,110 @@
+// Finds the widest pen, by branching on the escape routes that remain.
+//
+// Each branch first closes its routes at their gaps. No answer can gain by leaving out a cell of
+// that pen, so all its cells are kept inside from then on. The search then branches on one gap:
+// either a herder stands there, or the herd gets past it. So k herders give at most 4^k pens,
+// whatever the map's size. (Graph theory knows these pens as important separators.)
+part proofs/search
+
+import ./field { Cell, Field }
+import ./pen { Pen, Walk, can_reach, is_answer, is_open, is_step, is_walk_to, score_of }
+import ./routes { Route, escape_routes }
+
+// One of the pens scores at least as much as the rival answer, with no more herders.
+pub spec fn is_matched(field: Field, rival: [Cell], pens: [Pen]) -> Bool {
+  any pen in pens {
+    pen.herders.size <= rival.size and score_of(field, rival) <= score_of(field, pen.herders)
+  }
+}
+
+// Returns the pen at the end of each branch. Among them is the widest for each number of herders,
+// up to `allowed`.
+pub fn find_pens(field: Field, allowed: Size) -> List<Pen> {
+  claim every pen in result { pen.field == field and pen.herders.size <= allowed }
+  claim every rival: List<Cell> {
+    if rival.size <= allowed and is_answer(field, rival) { is_matched(field, rival, result) }
+  }
+
+  inside = List.filled_by(field.ground.size, cell => cell == field.herd)
+  proof every_answer_fits_at_first(field, inside)
+  if field.grid.is_edge(field.herd) { return [] }
+  explore(field, inside, [], allowed)
+}
+
+// Searches the answers that have these herders, and keep these cells inside.
+fn explore(field: Field, inside: [Bool], herders: [Cell], allowed: Size) -> List<Pen> {
+  proved require inside.size == field.ground.size, is_distinct(herders)
+  claim every pen in result { pen.field == field and pen.herders.size <= allowed }
+  claim every rival: List<Cell> {
+    if rival.size <= allowed and fits(field, inside, herders, rival) {
+      is_matched(field, rival, result)
+    }
+  }
+
+  routes = escape_routes(field, inside, herders)
+  if not are_separate_escapes(field, inside, herders, routes) {
+    panic("the routes lead to the edge, and share no cell")
+  }
+
+  proof each_route_takes_a_herder(field, inside, herders, routes)
+  if herders.size + routes.size > allowed { return [] }
+
+  pen = close_gaps(field, inside, herders, routes)
+  route = routes.first() else {
+    proof more_herders_gain_nothing(field, inside, herders)
+    return [pen]
+  }
+
+  gap = route.gap
+  if herders.has(gap) or not field.grid.neighbors(gap).any(cell => pen.inside[cell]) {
+    panic("a gap is on the border of its pen")
+  }
+
+  proof nothing_is_lost_by_widening(field, inside, herders, routes, pen)
+  proof a_gap_is_blocked_or_passed(field, pen.inside, herders, gap)
+  blocked = explore(field, pen.inside, herders + [gap], allowed)
+  if field.grid.is_edge(gap) { return blocked }
+
+  var wider = copy pen.inside
+  wider[gap] = true
+  blocked + explore(field, wider, herders, allowed)
+}
+
+// The routes are found by unproved code, so this checks all that the proof needs of them.
+fn are_separate_escapes(field: Field, inside: [Bool], herders: [Cell], routes: [Route]) -> Bool {
+  proved require inside.size == field.ground.size
+  claim if result { are_escapes(field, inside, herders, routes) }
+
+  routes.all(route => leads_out(field, inside, herders, route.cells))
+    and every j in 0..routes.size {
+      every i in 0..j { routes[i].cells.all(cell => not routes[j].cells.has(cell)) }
+    }
+}
+
+fn leads_out(field: Field, inside: [Bool], herders: [Cell], cells: [Cell]) -> Bool {
+  proved require inside.size == field.ground.size
+  claim if result { is_escape(field, inside, herders, cells) }
+
+  cells.size > 0
+    and cells.all(cell => field.is_grass(cell) and not herders.has(cell))
+    and field.grid.neighbors(cells[0]).any(cell => inside[cell])
+    and field.grid.is_edge(cells[cells.size - 1])
+    and every i in 1..cells.size { field.grid.neighbors(cells[i - 1]).has(cells[i]) }
+}
+
+// Returns the pen that's made by one more herder in each route's gap.
+fn close_gaps(field: Field, inside: [Bool], herders: [Cell], routes: [Route]) -> Pen {
+  proved require inside.size == field.ground.size
+  claim result.field == field and result.herders == herders + routes.map(route => route.gap)
+  claim every cell in 0..inside.size {
+    if inside[cell] { result.inside[cell] }
+  }
+
+  pen = Pen.close(field, herders + routes.map(route => route.gap))
+    else panic("the gaps close every route")
+  if any cell in 0..inside.size { inside[cell] and not pen.inside[cell] } {
+    panic("the gaps are beyond every cell that's inside")
+  }
+
+  pen
+}

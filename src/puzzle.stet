@@ -1,0 +1,58 @@
+// A map's three scores to beat, each with a pen that achieves it.
+import ./field { Cell, Field }
+import ./pen { Pen, is_answer, score_of }
+import ./search { find_pens }
+
+pub type Puzzle {
+  pub readonly allowed: Size,
+  pub readonly good: Pen,
+  pub readonly better: Pen,
+  pub readonly best: Pen,
+}
+  // Each score is achieved on the same map, with no more than the allowed herders.
+  claim @good.field == @best.field and @better.field == @best.field
+  claim @good.herders.size <= @allowed and @better.herders.size <= @allowed
+  claim @best.herders.size == @allowed
+  claim points(@good) < points(@better) < points(@best)
+  // Nobody can beat the best score, or match it with a herder left over.
+  claim every rival: List<Cell> {
+    if rival.size <= @allowed and is_answer(@best.field, rival) {
+      score_of(@best.field, rival) <= points(@best)
+    }
+  }
+  claim every rival: List<Cell> {
+    if rival.size < @allowed and is_answer(@best.field, rival) {
+      score_of(@best.field, rival) < points(@best)
+    }
+  }
+
+pub spec fn points(pen: Pen) -> Int { score_of(pen.field, pen.herders) }
+
+// Returns none unless the map has one widest pen, which takes every herder, and two lesser scores.
+pub fn Puzzle.of(field: Field, allowed: Size) -> Puzzle? {
+  claim if result is some(puzzle) { puzzle.best.field == field and puzzle.allowed == allowed }
+
+  pens = find_pens(field, allowed)
+  best = try pens.max_by(pen => pen.score())
+  top = best.score()
+  if best.herders.size < allowed { return none }
+  if pens.any(pen => pen.score() == top and pen.herders != best.herders) { return none }
+
+  lesser = pens.filter(pen => pen.score() < top and not has_idle_herder(pen))
+  better = try nearest(lesser, top * 3 / 4)
+  good = try nearest(lesser.filter(pen => pen.score() < better.score()), top / 2)
+  Puzzle { allowed, good, better, best }
+}
+
+// A pen that would hold without one of its herders looks like a mistake in the key.
+fn has_idle_herder(pen: Pen) -> Bool {
+  pen.herders.any(
+    idle => Pen.close(pen.field, pen.herders.filter(cell => cell != idle)) is not none
+  )
+}
+
+fn nearest(pens: [Pen], score: Int) -> Pen? {
+  claim if result is some(pen) { pens.has(pen) }
+
+  pens.min_by(pen => (pen.score() - score).abs())
+}

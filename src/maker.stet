@@ -1,0 +1,99 @@
+// Draws random maps until one makes a puzzle that's worth solving.
+import random { Rng }
+import ./field { Cell, Field, Grid, Ground }
+import ./pen { roam }
+import ./puzzle { Puzzle }
+import ./search { find_pens }
+
+pub type Side = Size where 8 <= it <= 16
+pub type Herders = Size where 3 <= it <= 8
+
+// All that's needed to make the same puzzle again.
+pub data Recipe { seed: u64, width: Side, height: Side, herders: Herders }
+
+pub fn make(recipe: Recipe) -> Puzzle {
+  claim result.allowed == recipe.herders
+
+  var rng = random.new(recipe.seed)
+  grid = Grid { width: recipe.width, height: recipe.height }
+  loop {
+    field = landscape(edit rng, grid)
+    if develop(edit rng, field, recipe.herders) is some(puzzle) { return puzzle }
+  }
+}
+
+// Few random maps have a roomy pen for so few herders. So this keeps dropping a rock where one more
+// herder would stand, which widens the best pen, until the puzzle is good or the map is spoiled.
+fn develop(edit rng: Rng, take start: Field, herders: Herders) -> Puzzle? {
+  claim if result is some(puzzle) { puzzle.allowed == herders }
+
+  var field = start
+  while is_mostly_grass(field) {
+    if Puzzle.of(field, herders) is some(puzzle) and is_worthwhile(puzzle) { return puzzle }
+
+    pens = find_pens(field, herders + 1)
+    wider = try pens.max_by(pen => pen.score())
+    var ground = copy field.ground
+    ground[try rng.choice(wider.herders)] = :rock
+    field = without_pockets(Field { ..field, ground })
+  }
+
+  none
+}
+
+fn is_mostly_grass(field: Field) -> Bool {
+  100 * field.ground.count(ground => ground == :grass) >= 60 * field.ground.size
+}
+
+// The best pen is roomy, it isn't found by just lining the edge, and the scores are well spread.
+fn is_worthwhile(puzzle: Puzzle) -> Bool {
+  grid = puzzle.best.field.grid
+  (good, better, best) = (puzzle.good.score(), puzzle.better.score(), puzzle.best.score())
+  on_edge = puzzle.best.herders.count(cell => grid.is_edge(cell))
+  best * 5 >= grid.width * grid.height
+    and on_edge * 2 <= puzzle.allowed
+    and 30 * best <= 100 * good <= 60 * best
+    and 65 * best <= 100 * better <= 90 * best
+}
+
+const cells_per_pond = 40
+
+fn landscape(edit rng: Rng, grid: Grid) -> Field {
+  size = grid.width * grid.height
+  herd = near_middle(edit rng, grid.height) * grid.width + near_middle(edit rng, grid.width)
+  var ground = List.filled(size, Ground.grass)
+  for _ in 0..size / cells_per_pond {
+    for cell in pond(edit rng, grid) { ground[cell] = :water }
+  }
+
+  rockiness = 0.10 + 0.12 * rng.float()
+  for edit cell in ground {
+    if cell == :grass and rng.chance(rockiness) { cell = :rock }
+  }
+
+  ground[herd] = :grass
+  without_pockets(Field { grid, ground, herd })
+}
+
+fn near_middle(edit rng: Rng, side: Size) -> Int { rng.between(side / 3, side - 1 - side / 3) }
+
+// A cell that touches the pond twice is twice as likely to join it, which keeps ponds plump.
+fn pond(edit rng: Rng, grid: Grid) -> List<Cell> {
+  var cells: List<Cell> = [rng.below(grid.width * grid.height)]
+  for _ in 1..rng.between(4, 9) {
+    shore = cells.flat_map(cell => grid.neighbors(cell)).filter(cell => not cells.has(cell))
+    cells.push(rng.choice(shore) else panic("a pond is smaller than the map"))
+  }
+
+  cells
+}
+
+// Floods the grass that the herd could never reach, so that nobody wonders whether it scores.
+fn without_pockets(field: Field) -> Field {
+  var ground = copy field.ground
+  for cell, is_reached in roam(field, []) {
+    if ground[cell] == :grass and not is_reached { ground[cell] = :water }
+  }
+
+  Field { ..field, ground }
+}

@@ -1,0 +1,33 @@
+import ./model
+
+test "every size makes a puzzle whose pens hold, and score what it says" {
+  recipe = Recipe { seed: 1, width: each(8, 11, 16), height: each(8, 16), herders: each(3, 5, 8) }
+  puzzle = make(recipe)
+  field = puzzle.best.field
+  expect field.grid == Grid { width: recipe.width, height: recipe.height }
+  for pen in [puzzle.good, puzzle.better, puzzle.best] {
+    expect Set.of(pen.herders).size == pen.herders.size <= recipe.herders
+    expect model.pasture(field, pen.herders)?.size == pen.score()
+  }
+}
+
+test "of all placements, only the key's gets the best score" {
+  (width, herders) = each((Side(8), Herders(4)), (Side(10), Herders(3)))
+  puzzle = make(Recipe { seed: u64(each(0..6)), width, height: 8, herders })
+  winners = model.all_answers(puzzle.best.field, herders)
+    .filter(answer => answer.score >= puzzle.best.score())
+  expect winners.map(answer => answer.herders) == [puzzle.best.herders.sorted()]
+}
+
+test "the seed decides the puzzle" {
+  recipe = Recipe { seed: each(0, 7, u64.max_value()), width: 10, height: 10, herders: 5 }
+  expect make(recipe) == make(recipe)
+  expect make(recipe) != make(Recipe { ..recipe, seed: 1 })
+}
+
+test "with no herders, the herd can reach all the grass, and escapes" {
+  field = make(Recipe { seed: u64(each(0..10)), width: 10, height: 9, herders: 5 }).best.field
+  expect roam(field, []) == field.ground.map(ground => ground == :grass)
+  expect model.pasture(field, []) is none
+  expect field.ground.has(:rock) and field.ground.has(:water)
+}

@@ -1,0 +1,23 @@
+import ./reader { field_in, herders_in, shaded_in }
+import ./sketch { sketch }
+
+fn lane() -> Field { sketch(".~~#.\n#H...\n.#~~.") }
+
+test "a map shows its ground and its herd, and gives nothing away" {
+  svg = draw_field(lane()).text()
+  expect field_in(svg, lane().grid) == lane()
+  expect herders_in(svg, lane().grid) == [] and shaded_in(svg, lane().grid) == []
+}
+
+test "a pen is shaded and counted up to its herder" {
+  pen = Pen.close(lane(), [9]) else panic("it holds")
+  svg = draw_pen(pen).text()
+  expect field_in(svg, lane().grid) == lane()
+  expect herders_in(svg, lane().grid) == [9]
+  expect shaded_in(svg, lane().grid) == [6, 7, 8]
+  expect draw_count(pen) is [_, last] and last.text().contains(">3</text>")
+}
+
+test "a cell is named by its column and its row" {
+  expect [0, 4, 5, 14].map(cell => cell_name(lane().grid, cell)) == ["A1", "E1", "A2", "E3"]
+}

@@ -1,0 +1,119 @@
+// Lays out the puzzle and its key, each as an A4 page of SVG.
+import markup
+import ./field { Grid }
+import ./pen { Pen }
+import ./picture { cell_size }
+import ./puzzle { Puzzle }
+
+table Medal | title: Str | color: Str | stars: Str {
+  good      | "Good"     | "#e9b78c"  | "★"
+  better    | "Better"   | "#d5dbe0"  | "★★"
+  best      | "Best"     | "#ffc94d"  | "★★★"
+}
+
+// Both pages take a medal's score from here, so they can't disagree.
+fn pen_for(puzzle: Puzzle, medal: Medal) -> read Pen {
+  match medal {
+    :good => puzzle.good
+    :better => puzzle.better
+    :best => puzzle.best
+  }
+}
+
+pub fn puzzle_page(puzzle: Puzzle, footer: Str) -> Html {
+  field = puzzle.best.field
+  map: Html = "{picture.draw_field(field)}{picture.draw_labels(field.grid)}"
+  medals = Medal.all.map(medal => badge(puzzle, medal, 110 + 175 * Int(medal), 1072))
+  body: Html = """
+    <g font-size="18" text-anchor="middle">
+    <text x="420" y="122">The bison walk across, up or down, never diagonally, and never over rocks or water.</text>
+    <text x="420" y="148">If they step on any square at the edge of the map, they escape!</text>
+    <text x="420" y="182" font-size="21" font-weight="bold">Put up to {puzzle.allowed} herders on empty grass squares to keep them in.</text>
+    <text x="420" y="214">Score 1 for each square that the bison can still reach, including the one they start on.</text>
+    </g>
+    {fitted(map, field.grid, Frame { middle: 420, top: 272, side: 660 })}
+    {team(puzzle.allowed)}
+    {medals}
+    <text x="686" y="1079" font-size="20" font-weight="bold" text-anchor="end">You</text>
+    <circle cx="732" cy="1072" r="34" fill="none" stroke="#35502a" stroke-width="2" stroke-dasharray="6 5"/>
+    """
+  page("Close the Widest Pen", body, footer)
+}
+
+pub fn key_page(puzzle: Puzzle, footer: Str) -> Html {
+  best = puzzle.best
+  grid = best.field.grid
+  map: Html = "{picture.draw_pen(best)}{picture.draw_count(best)}{picture.draw_labels(grid)}"
+  body: Html = """
+    <text x="420" y="120" font-size="18" text-anchor="middle">No pen with {puzzle.allowed} herders holds more than these {best.score()} squares. The bison stand on number 1.</text>
+    {fitted(map, grid, Frame { middle: 350, top: 176, side: 550 })}
+    {badge(puzzle, :best, 684, 451)}
+    {positions(best, 350, 756)}
+    {lesser_answer(puzzle, :good, 240)}
+    {lesser_answer(puzzle, :better, 600)}
+    """
+  page("The Widest Pen: Key", body, footer)
+}
+
+fn lesser_answer(puzzle: Puzzle, medal: Medal, middle: Int) -> Html {
+  pen = pen_for(puzzle, medal)
+  """
+    {fitted(picture.draw_pen(pen), pen.field.grid, Frame { middle, top: 864, side: 230 })}
+    {badge(puzzle, medal, middle - 35, 818)}
+    {positions(pen, middle, 1118)}
+    """
+}
+
+fn page(title: Str, body: Html, footer: Str) -> Html {
+  """
+    <svg xmlns="http://www.w3.org/2000/svg" width="210mm" height="297mm" viewBox="0 0 840 1188" font-family="Helvetica, Arial, sans-serif" fill="#26361f">
+    <title>{title}</title>
+    {picture.sprites}
+    <rect width="840" height="1188" fill="#fff"/>
+    <text x="420" y="80" font-size="44" font-weight="bold" text-anchor="middle" fill="#2f6b2f">{title}</text>
+    {body}
+    <text x="420" y="1154" font-size="12" text-anchor="middle" fill="#5c6b52">{footer}</text>
+    </svg>
+
+    """
+}
+
+// A square part of the page.
+data Frame { middle: Int, top: Int, side: Int }
+
+// Scales a map to fit the frame, and centers it there.
+fn fitted(map: Html, grid: Grid, frame: Frame) -> Html {
+  (width, height) = (grid.width * cell_size, grid.height * cell_size)
+  scale = F64(frame.side) / F64(max(width, height))
+  """
+    <g class="map" transform="translate({frame.middle} {frame.top + frame.side / 2}) scale({scale.to_fixed(4)}) translate({-width / 2} {-height / 2})">
+    {map}</g>
+    """
+}
+
+// The herders, in a row for the reader to cross off.
+fn team(count: Size) -> Html {
+  var herders = List<Html>()
+  for at in 0..count {
+    herders.push("<use href='#herder' x='{120 * at - 60 * count + 10}'/>")
+  }
+
+  "<g class='team' transform='translate(420 958) scale(.48)'>{herders}</g>"
+}
+
+fn badge(puzzle: Puzzle, medal: Medal, x: Int, y: Int) -> Html {
+  """
+    <g transform="translate({x} {y})" font-weight="bold">
+    <circle r="34" fill="{medal.color}" stroke="#35502a" stroke-width="2"/>
+    <circle r="28" fill="none" stroke="#fff" stroke-width="2"/>
+    <text y="10" font-size="28" text-anchor="middle" class="{medal.name}">{pen_for(puzzle, medal).score()}</text>
+    <text x="44" y="-2" font-size="20">{medal.title}</text>
+    <text x="44" y="20" font-size="18" fill="#c98a00">{medal.stars}</text>
+    </g>
+    """
+}
+
+fn positions(pen: Pen, x: Int, y: Int) -> Html {
+  names = pen.herders.sorted().map(cell => picture.cell_name(pen.field.grid, cell))
+  "<text x='{x}' y='{y}' font-size='14' text-anchor='middle'>Herders on {names.join(", ")}</text>"
+}

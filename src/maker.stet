@@ -5,8 +5,8 @@ import ./pen { roam }
 import ./puzzle { Puzzle }
 import ./search { find_pens }
 
-pub type Side = Size where 8 <= it <= 16
-pub type Herders = Size where 3 <= it <= 8
+pub type Side = Int where 8 <= it <= 16
+pub type Herders = Int where 3 <= it <= 8
 
 // All that's needed to make the same puzzle again.
 pub data Recipe { seed: u64, width: Side, height: Side, herders: Herders }

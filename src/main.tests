@@ -1,0 +1,58 @@
+import server/scenarios { CommandResult, read_file, run_command }
+
+fn with_tool(scene: fn()) { scenarios.run(main, autostart: false, scene) }
+
+test "it prints the puzzle, or saves it with its key" with scenarios {
+  puzzle = maker.make(Recipe { seed: 3, width: 9, height: 8, herders: 4 })
+  footer = "Seed 3 · width 9 · height 8 · 4 herders"
+  page = pages.puzzle_page(puzzle, footer).text()
+  options = "--seed 3 --width 9 --height 8 --herders 4"
+  with_tool(() => {
+    expect run_command(options) == CommandResult { stdout: page }
+    expect run_command("{options} --out p.svg --key k.svg") == CommandResult {}
+    expect read_file("p.svg") == page
+    expect read_file("k.svg") == pages.key_page(puzzle, footer).text()
+  })
+}
+
+test "the seed on a random puzzle's page makes it again" with scenarios {
+  with_tool(() => {
+    first = run_command("")
+    rest = first.stdout.cut_text(">Seed ").1 else panic("the footer has the seed")
+    expect run_command("--seed {rest.cut(' ').0}") == first
+  })
+}
+
+test "a number that's out of range is refused" with scenarios {
+  option = each(
+    "--width 7",
+    "--width 17",
+    "--height 7",
+    "--height 17",
+    "--herders 2",
+    "--herders 9",
+    "--seed -1",
+  )
+  with_tool(() => {
+    result = run_command(option)
+    expect result.exit_code == 2 and result.stdout == ""
+    expect result.stderr.contains(option.cut(' ').0)
+  })
+}
+
+test "the puzzle can't be saved over its key" with scenarios {
+  with_tool(() => {
+    result = run_command("--out a.svg --key ./a.svg")
+    expect result.exit_code == 2 and result.stderr.contains("name the same file")
+    expect read_file("a.svg") is none
+  })
+}
+
+test "no puzzle is printed if its key can't be saved" with scenarios {
+  with_tool(() => {
+    expect run_command("--seed 1 --key missing/k.svg") == CommandResult {
+      exit_code: 1,
+      stderr: "widest-pen: \"missing/k.svg\": no such file or folder\n",
+    }
+  })
+}

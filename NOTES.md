@@ -13,3 +13,11 @@
 4. Every score that's printed can be achieved exactly.
 5. The key shades just the cells that the herd can walk to, on the same map as the puzzle.
 6. The same seed and options always make the same puzzle.
+
+## Other rules
+- Just one placement gets the best score, and it takes every herder. At most half of them stand on the edge.
+- The best pen covers at least a fifth of the map.
+- Good is 30% to 60% of the best score, and better is 65% to 90%. Their pens may leave herders over, but need each one that they show.
+- At least 60% of a map is grass, and with no herders the herd can reach all of it. The herd starts in the middle third.
+- `--out` and `--key` replace a file that's there, and can't name the same one.
+- The key is saved first. If that fails, the puzzle isn't printed or saved.

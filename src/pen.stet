@@ -81,7 +81,6 @@ pub fn roam(field: Field, herders: [Cell]) -> List<Bool> {
   reached[field.herd] = true
   prove is_walk_to(field, herders, Walk { cells: [field.herd] }, field.herd)
   while waiting.pop() is some(from) {
-    invariant reached.size == field.ground.size and reached[field.herd]
     invariant every cell in waiting { 0 <= cell < reached.size and reached[cell] }
     invariant every cell in 0..reached.size {
       if reached[cell] { can_reach(field, herders, cell) }
@@ -95,12 +94,6 @@ pub fn roam(field: Field, herders: [Cell]) -> List<Bool> {
 
     neighbors = field.grid.neighbors(from)
     for at, next in neighbors {
-      invariant reached.size == field.ground.size and reached[field.herd]
-      invariant every cell in waiting { 0 <= cell < reached.size and reached[cell] }
-      invariant every cell in 0..reached.size {
-        if reached[cell] { can_reach(field, herders, cell) }
-      }
-
       invariant every cell in 0..reached.size {
         if reached[cell] and cell != from {
           waiting.has(cell) or is_explored(field, herders, reached, cell)

@@ -28,14 +28,4 @@ proof fn no_walk_leaves(field: Field, herders: [Cell], reached: [Bool]) {
   claim every cell in 0..reached.size {
     if can_reach(field, herders, cell) { reached[cell] }
   }
-
-  prove every cell in 0..reached.size {
-    if can_reach(field, herders, cell) { reached[cell] }
-  } by {
-    prove every walk: Walk {
-      if is_walk_to(field, herders, walk, cell) { reached[cell] }
-    } by {
-      prove every i in 0..walk.cells.size { reached[walk.cells[i]] }
-    }
-  }
 }

@@ -148,7 +148,6 @@ proof fn every_answer_fits_at_first(field: Field, inside: [Bool]) {
   } by {
     an_answer_is_a_plan(field, rival)
     prove is_walk_to(field, rival, Walk { cells: [field.herd] }, field.herd)
-    prove fits_by(field, inside, [], rival, Plan { marks: marks_of(field, rival) })
   }
 }
 
@@ -165,6 +164,7 @@ proof fn an_escape_meets_a_herder(
   claim any cell in cells { marks[cell] == :herder }
 
   if every cell in cells { marks[cell] != :herder } {
+    // Otherwise the route would stay inside all the way to the edge.
     prove every i in 0..cells.size { marks[cells[i]] == :inside }
   }
 }
@@ -186,6 +186,7 @@ proof fn fewest_herders(
   decreases routes.size
 
   if routes.first() is some(route) {
+    // The first route has a herder, who is on none of the others.
     an_escape_meets_a_herder(field, inside, herders, route.cells, marks)
     if route.cells.first_where(cell => marks.get(cell) == :herder) is some(cell) {
       prove every other in routes[1..] { not other.cells.has(cell) }
@@ -293,14 +294,6 @@ proof fn a_gap_is_blocked_or_passed(field: Field, inside: [Bool], herders: [Cell
     if fits(field, inside, herders, rival) and not fits(field, inside, herders + [gap], rival) {
       not field.grid.is_edge(gap) and fits(field, inside.with_item_at(gap, true), herders, rival)
     }
-  } by {
-    prove every plan: Plan {
-      if fits_by(field, inside, herders, rival, plan) {
-        fits_by(field, inside, herders + [gap], rival, plan)
-          or (not field.grid.is_edge(gap)
-            and fits_by(field, inside.with_item_at(gap, true), herders, rival, plan))
-      }
-    }
   }
 }
 
@@ -328,18 +321,4 @@ proof fn unmet_herders_cost_nothing(field: Field, herders: [Cell], rival: [Cell]
       }
     }
   }
-
-  count_grows(
-    range_list(0, field.ground.size),
-    cell => can_reach(field, rival, cell),
-    cell => can_reach(field, herders, cell),
-  )
-}
-
-proof fn count_grows(cells: [Cell], strict: fn(Cell) -> Bool, loose: fn(Cell) -> Bool) {
-  require every cell in cells {
-    if strict(cell) { loose(cell) }
-  }
-
-  claim cells.count(strict) <= cells.count(loose)
 }

@@ -15,11 +15,25 @@ test "it prints the puzzle, or saves it with its key" with scenarios {
   })
 }
 
-test "the seed on a random puzzle's page makes it again" with scenarios {
+test "a random puzzle's footer is enough to make its key later" with scenarios {
+  options = each("", "--width 9 --height 11 --herders 4")
+  with_tool(() => {
+    first = run_command("{options} --key first.svg")
+    rest = first.stdout.cut_text(">Seed ").1 else panic("the page has a footer")
+    [seed, _, "width", width, _, "height", height, _, herders, "herders"] =
+      rest.cut('<').0.words().list() else panic("the footer has every option")
+
+    footer = "--seed {seed} --width {width} --height {height} --herders {herders}"
+    expect run_command("{footer} --key later.svg") == first
+    expect read_file("first.svg") is some(key) and read_file("later.svg") == key
+  })
+}
+
+test "by default it makes a new puzzle, 10 by 10 with 5 herders" with scenarios {
   with_tool(() => {
     first = run_command("")
-    rest = first.stdout.cut_text(">Seed ").1 else panic("the footer has the seed")
-    expect run_command("--seed {rest.cut(' ').0}") == first
+    expect first.stdout.contains(" · width 10 · height 10 · 5 herders<")
+    expect run_command("") != first
   })
 }
 

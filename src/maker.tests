@@ -1,4 +1,5 @@
 import ./model
+import ./sketch { sketch }
 
 test "every size makes a puzzle whose pens hold, and score what it says" {
   recipe = Recipe { seed: 1, width: each(8, 11, 16), height: each(8, 16), herders: each(3, 5, 8) }
@@ -23,6 +24,41 @@ test "the seed decides the puzzle" {
   recipe = Recipe { seed: each(0, 7, u64.max_value()), width: 10, height: 10, herders: 5 }
   expect make(recipe) == make(recipe)
   expect make(recipe) != make(Recipe { ..recipe, seed: 1 })
+}
+
+// Books already carry seeds in their footers, so if this fails, mend the program and not the test.
+// test/seeds.py pins a puzzle of every other size.
+test "a seed still makes the puzzle that it first did" {
+  puzzle = make(Recipe { seed: 7, width: 10, height: 10, herders: 5 })
+  expect puzzle.best.field == sketch("""
+    .#..##...#
+    ..........
+    ...~~.~~~~
+    ..#H~..~~~
+    ..#.~...~~
+    ..#.....~#
+    .#....#...
+    #.........
+    ~##....#..
+    #~##.##...
+    """)
+  expect [puzzle.good, puzzle.better, puzzle.best].map(pen => Int(pen.score())) == [14, 28, 32]
+}
+
+test "all 64 bits of a seed still count" {
+  puzzle = make(Recipe { seed: u64.max_value(), width: 16, height: 9, herders: 8 })
+  expect puzzle.best.field == sketch("""
+    ....~~~~#.......
+    #..##.~~~#..#...
+    ......~~##......
+    ......H...##..#.
+    #....#........#.
+    ....#.......~~~~
+    ...#.#......#.~~
+    ...#...~~~.##.~~
+    ##.....~~~.....~
+    """)
+  expect [puzzle.good, puzzle.better, puzzle.best].map(pen => Int(pen.score())) == [20, 32, 43]
 }
 
 test "with no herders, the herd can reach all the grass, and escapes" {

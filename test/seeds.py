@@ -1,0 +1,52 @@
+#!/usr/bin/env python3
+"""Pins a puzzle for every size and number of herders.
+
+Books already carry these seeds in their footers. If a digest changes, a key that's made later no
+longer fits its puzzle, so mend the program and leave the digest alone.
+"""
+import hashlib
+import itertools
+import os
+import subprocess
+from concurrent.futures import ThreadPoolExecutor
+from xml.etree import ElementTree
+
+DIGEST_BY_HERDERS = {
+    3: "c00d330490fdf66a",
+    4: "eba73b70688dfc2f",
+    5: "4af0b8d643e89126",
+    6: "3be27ee53cc4b23c",
+    7: "38fd39645d6c2892",
+    8: "022a3f823280cabb",
+}
+
+# A rock's shape and the tufts of grass are only decoration, and are free to change.
+PIECES = ("#rock", "#ripple", "#herd", "#herder")
+
+
+def pieces_in(key):
+    """Where the rocks, water, herd and herders are, on each of the key's maps."""
+    for drawing in key.findall(".//*[@class='map']"):
+        sprites = [
+            (use.get("href").split("_")[0], int(use.get("x")) // 100, int(use.get("y")) // 100)
+            for use in drawing.findall(".//{*}use")
+        ]
+        yield sorted(sprite for sprite in sprites if sprite[0] in PIECES)
+
+
+def digest_for(herders):
+    digest = hashlib.sha256()
+    key = f"key-{herders}.svg"
+    for width, height in itertools.product(range(8, 17), repeat=2):
+        seed = f"{herders}{width:02}{height:02}"
+        options = f"--seed {seed} --width {width} --height {height} --herders {herders} --key {key}"
+        subprocess.check_output([os.environ["PROGRAM"], *options.split()], timeout=60)
+        digest.update(repr(list(pieces_in(ElementTree.parse(key)))).encode())
+
+    return digest.hexdigest()[:16]
+
+
+with ThreadPoolExecutor() as pool:
+    found = dict(zip(DIGEST_BY_HERDERS, pool.map(digest_for, DIGEST_BY_HERDERS)))
+
+assert found == DIGEST_BY_HERDERS, f"some puzzles have changed: {found}"

@@ -42,16 +42,22 @@ fn write_page(file: cli.File?, page: Html) {
   io.save_or_print(file?.path(), add => add(page.text()))
 }
 
+fn refuse_same_file() -> u8 {
+  cli.report(cli.invalid(program, "--out and --key name the same file"))
+}
+
 fn run(options: Options) -> u8 {
-  if would_overwrite_key(options) {
-    return cli.report(cli.invalid(program, "--out and --key name the same file"))
-  }
+  if would_overwrite_key(options) { return refuse_same_file() }
 
   recipe = recipe_of(options)
   puzzle = maker.make(recipe)
 
   // The key goes first, so that no puzzle is put out when its key couldn't be saved.
   if options.key is some(key) { write_page(key, pages.key_page(puzzle, footer_of(recipe))) }
+
+  // A link to the key can't be recognized until the key exists.
+  if would_overwrite_key(options) { return refuse_same_file() }
+
   write_page(options.out, pages.puzzle_page(puzzle, footer_of(recipe)))
   0
 }

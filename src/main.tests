@@ -1,4 +1,5 @@
-import server/scenarios { CommandResult, read_file, run_command }
+import file_details
+import server/scenarios { CommandResult, main_host, read_file, run_command, write_file }
 
 fn with_tool(scene: fn()) { scenarios.run(main, autostart: false, scene) }
 
@@ -59,6 +60,31 @@ test "the puzzle can't be saved over its key" with scenarios {
     result = run_command("--out a.svg --key ./a.svg")
     expect result.exit_code == 2 and result.stderr.contains("name the same file")
     expect read_file("a.svg") is none
+  })
+}
+
+test "nor by a link to a key that isn't there yet" with scenarios {
+  with_tool(() => {
+    main_host().edit_disk(disk => with Fs, Disk, FileInfo, FileControl = edit disk {
+      file_details.make_symlink("k.svg", "link.svg") catch _ { panic("the link can be made") }
+    })
+
+    result = run_command("--seed 1 --out link.svg --key k.svg")
+    expect result.exit_code == 2 and result.stderr.contains("name the same file")
+    expect read_file("k.svg") is some(key) and key.contains("The Widest Pen: Key")
+  })
+}
+
+test "old pages are replaced, unless the command is refused or the key fails" with scenarios {
+  with_tool(() => {
+    for name in ["p.svg", "k.svg"] { write_file(name, "old") }
+    expect run_command("--seed 1 --out k.svg --key k.svg").exit_code == 2
+    expect run_command("--seed 1 --out p.svg --key missing/k.svg").exit_code == 1
+    expect read_file("p.svg") == "old" and read_file("k.svg") == "old"
+
+    expect run_command("--seed 1 -o p.svg -k k.svg") == CommandResult {}
+    expect read_file("p.svg") == run_command("--seed 1 --key new.svg").stdout
+    expect read_file("k.svg") == read_file("new.svg")
   })
 }
 

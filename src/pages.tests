@@ -1,6 +1,6 @@
 import ./maker { Recipe, make }
 import ./model
-import ./reader { field_in, herders_in, shaded_in }
+import ./reader { field_in, herders_in, name_in, numbered_in, shaded_in, texts_in }
 
 fn printed_score(svg: Str, medal: Str) -> Int {
   rest = svg.cut_text("class=\"{medal}\">").1 else panic("the page has that medal")
@@ -42,4 +42,50 @@ test "the puzzle shows how many herders there are, but not where they go" {
   (above, some(row)) = svg.cut_text("<g class='team'") else panic("the page has a team")
   expect above.contains("up to 4 herders") and row.count("#herder") == 4
   expect not above.contains("#herder") and shaded_in(svg, puzzle.best.field.grid) == []
+}
+
+test "the key's words agree with its own maps" {
+  recipe = Recipe { seed: 4, width: each(8, 16), height: 11, herders: each(3, 6) }
+  grid = Grid { width: recipe.width, height: recipe.height }
+  key = key_page(make(recipe), "").text()
+  [opening, best, good, better] =
+    key.split_text(`<g class="map"`).list() else panic("the key has three maps")
+
+  widest = shaded_in(best, grid)
+  expect texts_in(opening) == [
+    "The Widest Pen: Key",
+    "No pen with {recipe.herders} herders holds more than these {widest.size} squares. The bison stand on number 1.",
+  ]
+
+  // Each shaded cell but the herd's has a number, from 2 up to the score.
+  large_map = best.cut_text("<circle").0
+  numbered = numbered_in(large_map, grid)
+  expect (numbered.map(((cell, _)) => cell) + [field_in(best, grid).herd]).sorted() == widest
+  for at, (_, number) in numbered { expect number == "{at + 2}" }
+
+  // Only the large map has labels, so a reader finds every herder by those.
+  for (map, title, stars) in [
+    (good, "Good", "★"),
+    (better, "Better", "★★"),
+    (best, "Best", "★★★"),
+  ] {
+    names = herders_in(map, grid).sorted().map(cell => name_in(large_map, grid, cell))
+    caption = map.cut_text("<circle").1 else panic("a medal follows each map")
+    expect texts_in(caption)[..4]
+      == ["{shaded_in(map, grid).size}", title, stars, "Herders on {names.join(", ")}"]
+  }
+}
+
+test "the puzzle states the rules, labels its map and names its scores, and says no more" {
+  puzzle = make(Recipe { seed: 0, width: 8, height: 8, herders: 3 })
+  texts = texts_in(puzzle_page(puzzle, "Footer").text())
+  expect texts[..5] == [
+    "Close the Widest Pen",
+    "The bison walk across, up or down, never diagonally, and never over rocks or water.",
+    "If they step on any square at the edge of the map, they escape!",
+    "Put up to 3 herders on empty grass squares to keep them in.",
+    "Score 1 for each square that the bison can still reach, including the one they start on.",
+  ]
+  expect texts[5..].join(" ")
+    == "A B C D E F G H 1 2 3 4 5 6 7 8 8 Good ★ 13 Better ★★ 15 Best ★★★ You Footer"
 }

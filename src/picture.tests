@@ -1,4 +1,5 @@
-import ./reader { field_in, herders_in, shaded_in }
+import ./field { Ground }
+import ./reader { field_in, herders_in, name_in, shaded_in }
 import ./sketch { sketch }
 
 fn lane() -> Field { sketch(".~~#.\n#H...\n.#~~.") }
@@ -20,4 +21,22 @@ test "a pen is shaded and counted up to its herder" {
 
 test "a cell is named by its column and its row" {
   expect [0, 4, 5, 14].map(cell => cell_name(lane().grid, cell)) == ["A1", "E1", "A2", "E3"]
+}
+
+test "the labels around a map give every cell its name" {
+  grid = Grid { width: each(8, 16), height: each(8, 16) }
+  labels = draw_labels(grid).text()
+  for cell in 0..grid.width * grid.height {
+    expect name_in(labels, grid, cell) == cell_name(grid, cell)
+  }
+}
+
+test "a pond of any shape is painted on its water, and nowhere else" {
+  grid = Grid { width: 3, height: 4 }
+  for shape in 0..1 << 9 {
+    ground =
+      List.filled_by(12, cell => if (shape >> cell) % 2 == 1 { Ground.water } else { :grass })
+    field = Field { grid, ground, herd: 10 }
+    expect field_in(draw_field(field).text(), grid) == field
+  }
 }

@@ -16,6 +16,19 @@ test "it prints the puzzle, or saves it with its key" with scenarios {
   })
 }
 
+const golden_puzzle: Str = embed "golden/puzzle.svg"
+const golden_key: Str = embed "golden/key.svg"
+
+// This sees what reading a page back can't: its colors, layers and layout. After a change to those,
+// save both pages again with these options, and look at them.
+test "the pages are the ones that were checked by eye" with scenarios {
+  with_tool(() => {
+    result = run_command("--seed 7 --width 10 --height 8 --herders 4 --key k.svg")
+    expect result == CommandResult { stdout: golden_puzzle }
+    expect read_file("k.svg") == golden_key
+  })
+}
+
 test "a random puzzle's footer is enough to make its key later" with scenarios {
   options = each("", "--width 9 --height 11 --herders 4")
   with_tool(() => {

@@ -25,6 +25,23 @@ pub fn Grid.is_edge(self, cell: Cell) -> Bool {
   @row(cell) == 0 or @row(cell) == @height - 1 or @column(cell) == 0 or @column(cell) == @width - 1
 }
 
+// Every proof about escape rests on `is_edge`, so this ties it to where each cell lies.
+pub proof fn the_edge_is_the_outer_ring(grid: Grid, x: Size, y: Size, cell: Cell) {
+  require x < grid.width, y < grid.height, cell == y * grid.width + x
+  claim grid.column(cell) == x and grid.row(cell) == y
+  claim grid.is_edge(cell) == not (0 < x < grid.width - 1 and 0 < y < grid.height - 1)
+}
+
+// A herd that's kept from the edge can't step off the map, and from any edge cell it could.
+pub proof fn only_the_edge_leads_off_the_map(grid: Grid, cell: Cell) {
+  require grid.has(cell), grid.width * grid.height <= Int.max_value()
+  claim grid.is_edge(cell)
+    == (grid.step(cell, :up) is none
+      or grid.step(cell, :right) is none
+      or grid.step(cell, :down) is none
+      or grid.step(cell, :left) is none)
+}
+
 // Returns none for a step that would leave the map.
 pub fn Grid.step(self, cell: Cell, direction: Direction) -> Cell? {
   claim if @has(cell) and result is some(next) { @has(next) and @is_beside(cell, next) }

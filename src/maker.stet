@@ -1,8 +1,10 @@
 // Draws random maps until one makes a puzzle that's worth solving.
+part proofs/maker
+
 import random { Rng }
 import ./field { Cell, Field, Grid, Ground }
-import ./pen { roam }
-import ./puzzle { Puzzle }
+import ./pen { can_reach, roam }
+import ./puzzle { Puzzle, points }
 import ./search { find_pens }
 
 pub type Side = Int where 8 <= it <= 16
@@ -11,8 +13,45 @@ pub type Herders = Int where 3 <= it <= 8
 // All that's needed to make the same puzzle again.
 pub data Recipe { seed: u64, width: Side, height: Side, herders: Herders }
 
+// These are the limits in NOTES.md. They share no number or test with the code that keeps them, so
+// that a slip there breaks a proof.
+pub spec fn has_fair_scores(puzzle: Puzzle) -> Bool {
+  field = puzzle.best.field
+  best = points(puzzle.best)
+  5 * best >= field.ground.size
+    and 2 * puzzle.best.herders.count(cell => field.grid.is_edge(cell)) <= puzzle.best.herders.size
+    and 3 * best <= 10 * points(puzzle.good) <= 6 * best
+    and 13 * best <= 20 * points(puzzle.better) <= 18 * best
+}
+
+pub spec fn has_enough_grass(field: Field) -> Bool {
+  5 * grass_count(field) >= 3 * field.ground.size
+}
+
+pub spec fn grass_count(field: Field) -> Int { field.ground.count(ground => ground == :grass) }
+
+pub spec fn has_no_pockets(field: Field) -> Bool {
+  every cell in 0..field.ground.size {
+    if field.ground[cell] == :grass { can_reach(field, [], cell) }
+  }
+}
+
+// Some of this row or column lies in the middle third of the side.
+pub spec fn is_in_middle_third(at: Int, side: Int) -> Bool {
+  side < 3 * (at + 1) and 3 * at < 2 * side
+}
+
+pub spec fn is_central(grid: Grid, cell: Cell) -> Bool {
+  is_in_middle_third(grid.column(cell), grid.width)
+    and is_in_middle_third(grid.row(cell), grid.height)
+}
+
 pub fn make(recipe: Recipe) -> Puzzle {
   claim result.allowed == recipe.herders
+  claim result.best.field.grid == Grid { width: recipe.width, height: recipe.height }
+  claim has_fair_scores(result)
+  claim has_enough_grass(result.best.field) and has_no_pockets(result.best.field)
+  claim is_central(result.best.field.grid, result.best.field.herd)
 
   var rng = random.new(recipe.seed)
   grid = Grid { width: recipe.width, height: recipe.height }
@@ -25,10 +64,23 @@ pub fn make(recipe: Recipe) -> Puzzle {
 // Few random maps have a roomy pen for so few herders. So this keeps dropping a rock where one more
 // herder would stand, which widens the best pen, until the puzzle is good or the map is spoiled.
 fn develop(edit rng: Rng, take start: Field, herders: Herders) -> Puzzle? {
-  claim if result is some(puzzle) { puzzle.allowed == herders }
+  proved require has_no_pockets(start)
+  claim if result is some(puzzle) {
+    puzzle.allowed == herders
+      and puzzle.best.field.grid == start.grid
+      and puzzle.best.field.herd == start.herd
+  }
+
+  claim if result is some(puzzle) {
+    has_fair_scores(puzzle)
+      and has_enough_grass(puzzle.best.field)
+      and has_no_pockets(puzzle.best.field)
+  }
 
   var field = start
   while is_mostly_grass(field) {
+    invariant has_no_pockets(field)
+
     if Puzzle.of(field, herders) is some(puzzle) and is_worthwhile(puzzle) { return puzzle }
 
     pens = find_pens(field, herders + 1)
@@ -59,6 +111,8 @@ fn is_worthwhile(puzzle: Puzzle) -> Bool {
 const cells_per_pond = 40
 
 fn landscape(edit rng: Rng, grid: Grid) -> Field {
+  claim result.grid == grid and is_central(grid, result.herd) and has_no_pockets(result)
+
   size = grid.width * grid.height
   herd = near_middle(edit rng, grid.height) * grid.width + near_middle(edit rng, grid.width)
   var ground = List.filled(size, Ground.grass)
@@ -90,10 +144,14 @@ fn pond(edit rng: Rng, grid: Grid) -> List<Cell> {
 
 // Floods the grass that the herd could never reach, so that nobody wonders whether it scores.
 fn without_pockets(field: Field) -> Field {
+  claim result.grid == field.grid and result.herd == field.herd and has_no_pockets(result)
+
   var ground = copy field.ground
   for cell, is_reached in roam(field, []) {
     if ground[cell] == :grass and not is_reached { ground[cell] = :water }
   }
 
-  Field { ..field, ground }
+  flooded = Field { ..field, ground }
+  proof flooding_cuts_no_walk(field, flooded)
+  flooded
 }

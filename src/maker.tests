@@ -67,3 +67,33 @@ test "with no herders, the herd can reach all the grass, and escapes" {
   expect model.pasture(field, []) is none
   expect field.ground.has(:rock) and field.ground.has(:water)
 }
+
+type Narrow = Side where it <= 10
+
+test "any seed's puzzle keeps to the limits in NOTES.md" (
+  seed: u64,
+  width: Narrow,
+  height: Narrow,
+  herders: Herders,
+) {
+  puzzle = make(Recipe { seed, width, height, herders })
+  field = puzzle.best.field
+  pens = [puzzle.good, puzzle.better, puzzle.best]
+  [some(good), some(better), some(best)] =
+    pens.map(pen => model.pasture(field, pen.herders)?.size) else panic("each pen holds")
+
+  expect best >= (width * height).ceil_div(5)
+  expect (3 * best).ceil_div(10) <= good <= 6 * best / 10
+  expect (65 * best).ceil_div(100) <= better <= 9 * best / 10
+  expect field.ground.count(ground => ground != :grass) <= 4 * width * height / 10
+
+  inland = puzzle.best.herders.count(
+    cell => 0 < cell % width < width - 1 and 0 < cell / width < height - 1
+  )
+  expect puzzle.best.herders.size == herders and herders - inland <= inland
+  for pen in pens {
+    for absent in pen.herders {
+      expect model.pasture(field, pen.herders.filter(cell => cell != absent)) is none
+    }
+  }
+}

@@ -14,6 +14,8 @@ pub type Puzzle {
   claim @good.herders.size <= @allowed and @better.herders.size <= @allowed
   claim @best.herders.size == @allowed
   claim points(@good) < points(@better) < points(@best)
+  // The lesser pens need each herder that they show.
+  claim needs_every_herder(@good) and needs_every_herder(@better)
   // Nobody can beat the best score, or match it with a herder left over.
   claim every rival: List<Cell> {
     if rival.size <= @allowed and is_answer(@best.field, rival) {
@@ -27,6 +29,12 @@ pub type Puzzle {
   }
 
 pub spec fn points(pen: Pen) -> Int { score_of(pen.field, pen.herders) }
+
+pub spec fn needs_every_herder(pen: Pen) -> Bool {
+  every idle in pen.herders {
+    not is_answer(pen.field, pen.herders.filter(cell => cell != idle))
+  }
+}
 
 // Returns none unless the map has one widest pen, which takes every herder, and two lesser scores.
 pub fn Puzzle.of(field: Field, allowed: Size) -> Puzzle? {
@@ -46,6 +54,8 @@ pub fn Puzzle.of(field: Field, allowed: Size) -> Puzzle? {
 
 // A pen that would hold without one of its herders looks like a mistake in the key.
 fn has_idle_herder(pen: Pen) -> Bool {
+  claim result == not needs_every_herder(pen)
+
   pen.herders.any(
     idle => Pen.close(pen.field, pen.herders.filter(cell => cell != idle)) is not none
   )

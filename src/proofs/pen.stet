@@ -29,3 +29,23 @@ proof fn no_walk_leaves(field: Field, herders: [Cell], reached: [Bool]) {
     if can_reach(field, herders, cell) { reached[cell] }
   }
 }
+
+// The herd keeps its pasture on any map where all of that is still open.
+pub proof fn walks_carry_over(field: Field, herders: [Cell], other: Field, others: [Cell]) {
+  require other.grid == field.grid, other.herd == field.herd
+  require every cell in 0..field.ground.size {
+    if can_reach(field, herders, cell) { is_open(other, others, cell) }
+  }
+
+  claim every cell in 0..field.ground.size {
+    if can_reach(field, herders, cell) { can_reach(other, others, cell) }
+  } by {
+    prove every walk: Walk {
+      if is_walk_to(field, herders, walk, cell) { is_walk_to(other, others, walk, cell) }
+    } by {
+      prove every i in 0..walk.cells.size { can_reach(field, herders, walk.cells[i]) } by {
+        prove is_walk_to(field, herders, Walk { cells: walk.cells[..i + 1] }, walk.cells[i])
+      }
+    }
+  }
+}

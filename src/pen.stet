@@ -38,6 +38,13 @@ pub spec fn score_of(field: Field, herders: [Cell]) -> Int {
   range_list(0, field.ground.size).count(cell => can_reach(field, herders, cell))
 }
 
+// The herd can walk past `herders` to every cell that it can past `rival`.
+pub spec fn covers(field: Field, herders: [Cell], rival: [Cell]) -> Bool {
+  every cell in 0..field.ground.size {
+    if can_reach(field, rival, cell) { can_reach(field, herders, cell) }
+  }
+}
+
 // An answer, and the pasture that it leaves the herd.
 pub type Pen {
   pub readonly field: Field,

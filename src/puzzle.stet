@@ -1,6 +1,8 @@
 // A map's three scores to beat, each with a pen that achieves it.
+part proofs/puzzle
+
 import ./field { Cell, Field }
-import ./pen { Pen, is_answer, score_of }
+import ./pen { Pen, Walk, can_reach, covers, is_answer, is_walk_to, score_of }
 import ./search { find_pens }
 
 pub type Puzzle {
@@ -27,6 +29,18 @@ pub type Puzzle {
       score_of(@best.field, rival) < points(@best)
     }
   }
+  // Just one placement gets the best score.
+  claim every rival: List<Cell> {
+    if rival.size <= @allowed
+        and is_answer(@best.field, rival)
+        and score_of(@best.field, rival) == points(@best) {
+      are_same_cells(rival, @best.herders)
+    }
+  }
+
+pub spec fn are_same_cells(a: [Cell], b: [Cell]) -> Bool {
+  (every cell in a { b.has(cell) }) and every cell in b { a.has(cell) }
+}
 
 pub spec fn points(pen: Pen) -> Int { score_of(pen.field, pen.herders) }
 
@@ -45,6 +59,7 @@ pub fn Puzzle.of(field: Field, allowed: Size) -> Puzzle? {
   top = best.score()
   if best.herders.size < allowed { return none }
   if pens.any(pen => pen.score() == top and pen.herders != best.herders) { return none }
+  proof no_tie_is_missed(best, pens)
 
   lesser = pens.filter(pen => pen.score() < top and not has_idle_herder(pen))
   better = try nearest(lesser, top * 3 / 4)

@@ -7,13 +7,15 @@
 part proofs/search
 
 import ./field { Cell, Field }
-import ./pen { Pen, Walk, can_reach, is_answer, is_open, is_step, is_walk_to, score_of }
+import ./pen { Pen, Walk, can_reach, covers, is_answer, is_open, is_step, is_walk_to, score_of }
 import ./routes { Route, escape_routes }
 
-// One of the pens scores at least as much as the rival answer, with no more herders.
+// One of the pens has all the rival answer's pasture, so it scores as much, with no more herders.
 pub spec fn is_matched(field: Field, rival: [Cell], pens: [Pen]) -> Bool {
   any pen in pens {
-    pen.herders.size <= rival.size and score_of(field, rival) <= score_of(field, pen.herders)
+    pen.herders.size <= rival.size
+      and covers(field, pen.herders, rival)
+      and score_of(field, rival) <= score_of(field, pen.herders)
   }
 }
 

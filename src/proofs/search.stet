@@ -300,7 +300,9 @@ proof fn a_gap_is_blocked_or_passed(field: Field, inside: [Bool], herders: [Cell
 // The rival's walks stay inside its plan, so they meet none of the branch's herders.
 proof fn more_herders_gain_nothing(field: Field, inside: [Bool], herders: [Cell]) {
   claim every rival: List<Cell> {
-    if fits(field, inside, herders, rival) { score_of(field, rival) <= score_of(field, herders) }
+    if fits(field, inside, herders, rival) {
+      covers(field, herders, rival) and score_of(field, rival) <= score_of(field, herders)
+    }
   } by {
     unmet_herders_cost_nothing(field, herders, rival)
   }
@@ -308,17 +310,8 @@ proof fn more_herders_gain_nothing(field: Field, inside: [Bool], herders: [Cell]
 
 proof fn unmet_herders_cost_nothing(field: Field, herders: [Cell], rival: [Cell]) {
   require every cell in herders { not can_reach(field, rival, cell) }
+  claim covers(field, herders, rival)
   claim score_of(field, rival) <= score_of(field, herders)
 
-  prove every cell in 0..field.ground.size {
-    if can_reach(field, rival, cell) { can_reach(field, herders, cell) }
-  } by {
-    prove every walk: Walk {
-      if is_walk_to(field, rival, walk, cell) { is_walk_to(field, herders, walk, cell) }
-    } by {
-      prove every i in 0..walk.cells.size { can_reach(field, rival, walk.cells[i]) } by {
-        prove is_walk_to(field, rival, Walk { cells: walk.cells[..i + 1] }, walk.cells[i])
-      }
-    }
-  }
+  pen.walks_carry_over(field, rival, field, herders)
 }

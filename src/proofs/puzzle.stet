@@ -1,0 +1,95 @@
+// Why a best pen that ties with none of the search's pens ties with no answer at all.
+//
+// An answer with the best score has its pasture inside one of those pens, which can only be the
+// best one. So the two have the same pasture, and the herders that they share are enough to hold
+// it. But the best score takes every herder, so they share them all.
+part of puzzle
+
+spec fn ties_with(best: Pen, rival: [Cell]) -> Bool {
+  is_answer(best.field, rival) and score_of(best.field, rival) == points(best)
+}
+
+proof fn no_tie_is_missed(best: Pen, pens: [Pen]) {
+  require every pen in pens {
+    pen.field == best.field and (points(pen) < points(best) or pen.herders == best.herders)
+  }
+
+  require every rival: List<Cell> {
+    if rival.size <= best.herders.size and is_answer(best.field, rival) {
+      search.is_matched(best.field, rival, pens)
+    }
+  }
+
+  claim every rival: List<Cell> {
+    if rival.size <= best.herders.size and ties_with(best, rival) {
+      are_same_cells(rival, best.herders)
+    }
+  } by {
+    prove covers(best.field, best.herders, rival)
+    equal_scores_leave_no_cell_over(best.field, best.herders, rival, best.field.ground.size)
+    prove every other: List<Cell> {
+      if ties_with(best, other) { other.size >= best.herders.size }
+    }
+
+    no_herder_is_elsewhere(best, rival, best.herders)
+    no_herder_is_elsewhere(best, best.herders, rival)
+  }
+}
+
+spec fn score_before(field: Field, herders: [Cell], end: Int) -> Int {
+  range_list(0, end).count(cell => can_reach(field, herders, cell))
+}
+
+proof fn equal_scores_leave_no_cell_over(field: Field, wide: [Cell], narrow: [Cell], end: Size) {
+  require covers(field, wide, narrow), end <= field.ground.size
+  claim score_before(field, narrow, end) <= score_before(field, wide, end)
+  claim if score_before(field, narrow, end) == score_before(field, wide, end) {
+    every cell in 0..end {
+      can_reach(field, narrow, cell) == can_reach(field, wide, cell)
+    }
+  }
+
+  decreases end
+
+  if end > 0 {
+    equal_scores_leave_no_cell_over(field, wide, narrow, end - 1)
+  }
+}
+
+proof fn no_herder_is_elsewhere(best: Pen, a: List<Cell>, b: [Cell]) {
+  require every other: List<Cell> {
+    if ties_with(best, other) { other.size >= a.size }
+  }
+
+  require ties_with(best, a), covers(best.field, a, b), covers(best.field, b, a)
+  claim every cell in a { b.has(cell) }
+
+  both = a.filter(cell => b.has(cell))
+  shared_herders_are_enough(best.field, a, b, both)
+  pen.walks_carry_over(best.field, a, best.field, both)
+  prove ties_with(best, both)
+  prove both.size >= a.size
+}
+
+proof fn shared_herders_are_enough(field: Field, a: [Cell], b: [Cell], both: [Cell]) {
+  require is_answer(field, a), covers(field, a, b), covers(field, b, a)
+  require every cell in a {
+    if b.has(cell) { both.has(cell) }
+  }
+
+  claim covers(field, a, both)
+
+  prove is_walk_to(field, a, Walk { cells: [field.herd] }, field.herd)
+  prove every cell in 0..field.ground.size {
+    every walk: Walk {
+      if is_walk_to(field, both, walk, cell) { can_reach(field, a, cell) }
+    }
+  } by {
+    prove every i in 0..walk.cells.size { can_reach(field, a, walk.cells[i]) } by {
+      if i > 0 {
+        (from, to) = (walk.cells[i - 1], walk.cells[i])
+        pen.one_step_further(field, if a.has(to) { b } else { a }, from, to)
+      }
+    }
+  }
+}

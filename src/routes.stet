@@ -2,27 +2,71 @@
 //
 // No two routes share a cell, so each takes a herder of its own. By Menger's theorem that many
 // herders are also enough, one in each route's gap.
-import ./field { Cell, Direction, Field, Grid }
+part proofs/routes
+
+import ./field { Cell, Direction, Field }
+import ./pen { is_open, is_step }
 
 pub data Route {
   cells: List<Cell>,  // from beside a cell that's inside, to the edge
   gap: Cell,
 }
 
+pub spec fn is_distinct(cells: [Cell]) -> Bool {
+  every j in 0..cells.size {
+    every i in 0..j { cells[i] != cells[j] }
+  }
+}
+
+pub spec fn borders(field: Field, inside: [Bool], cell: Cell) -> Bool {
+  any from in 0..inside.size { inside[from] and is_step(field, from, cell) }
+}
+
+pub spec fn is_escape(field: Field, inside: [Bool], herders: [Cell], cells: [Cell]) -> Bool {
+  cells.size > 0
+    and (every cell in cells { is_open(field, herders, cell) })
+    and borders(field, inside, cells[0])
+    and field.grid.is_edge(cells[cells.size - 1])
+    and every i in 1..cells.size { is_step(field, cells[i - 1], cells[i]) }
+}
+
+pub spec fn are_separate(routes: [Route]) -> Bool {
+  every j in 0..routes.size {
+    every i in 0..j {
+      every cell in routes[i].cells { not routes[j].cells.has(cell) }
+    }
+  }
+}
+
+pub spec fn are_escapes(field: Field, inside: [Bool], herders: [Cell], routes: [Route]) -> Bool {
+  are_separate(routes) and every route in routes { is_escape(field, inside, herders, route.cells) }
+}
+
 // Returns the routes that lead from the cells inside to the edge, past these herders. More herders
 // in all their gaps leave no escape, and stand as far from the herd as so few can.
 pub fn escape_routes(field: Field, inside: [Bool], herders: [Cell]) -> List<Route> {
+  proved require inside.size == field.ground.size
+  claim are_escapes(field, inside, herders, result)
+
   var open = List.filled_by(inside.size, cell => field.is_grass(cell) and not inside[cell])
   for cell in herders { open[cell] = false }
 
   var onward = List.filled(open.size, Onward.unused)
   var starts = List<Cell>()
   loop {
-    sweep = sweep_inward(field.grid, inside, open, onward)
-    (start, via) =
-      sweep.contact else return starts.map(first => follow(onward, first, sweep.visits))
+    invariant is_laid_out(field, open, onward) and never_merges(onward)
+    invariant are_starts(field, inside, open, onward, starts)
 
+    sweep = sweep_inward(field, inside, open, onward)
+    (start, via) = sweep.contact else {
+      routes = starts.map(first => follow(onward, first, sweep.visits))
+      proof courses_are_escapes(field, inside, herders, open, onward, starts, routes)
+      return routes
+    }
+
+    spec before = onward
     reroute(edit onward, via, sweep.visits)
+    proof the_freed_cell_is_a_start(field, inside, open, before, onward, starts, via)
     starts.push(start)
   }
 }
@@ -31,7 +75,11 @@ pub fn escape_routes(field: Field, inside: [Bool], herders: [Cell]) -> List<Rout
 type Onward = unused | off_map | to(Cell)
 
 // A sweep offers a cell a new way onward, which is only free if `after` takes its own offer too.
-data Visit { onward: Onward, after: Cell? }
+data Visit {
+  onward: Onward,
+  after: Cell?,
+  depth: ProofOnly<Depth>,  // how many other offers it depends on
+}
 
 data Sweep {
   visits: List<Visit?>,
@@ -40,17 +88,33 @@ data Sweep {
 
 // Searches from the edge for room for one more route. Going inward is what puts the gaps far from
 // the herd: a sweep that finds no room stops at the outermost bottleneck.
-fn sweep_inward(grid: Grid, inside: [Bool], open: [Bool], onward: [Onward]) -> Sweep {
+fn sweep_inward(field: Field, inside: [Bool], open: [Bool], onward: [Onward]) -> Sweep {
+  proved require inside.size == field.ground.size, is_laid_out(field, open, onward)
+  claim are_chained(onward, result.visits) and are_walkable(field, open, result.visits)
+  claim if result.contact is some((start, via)) {
+    is_visited(result.visits, via)
+      and held_by(onward, via) == start
+      and borders(field, inside, start)
+      and open[start]
+  }
+
+  grid = field.grid
   var visits = List<Visit?>.filled(open.size, none)
   var waiting = Deque<Cell>()
-  for cell, is_open in open {
-    if is_open and grid.is_edge(cell) {
-      visits[cell] = Visit { onward: :off_map, after: none }
+  for cell in 0..open.size {
+    invariant are_chained(onward, visits) and are_walkable(field, open, visits)
+    invariant every other in waiting.items() { is_visited(visits, other) }
+
+    if open[cell] and grid.is_edge(cell) {
+      visits[cell] = Visit { onward: :off_map, after: none, depth: proof_only(Depth { offers: 0 }) }
       waiting.push_back(cell)
     }
   }
 
   while waiting.pop_front() is some(cell) {
+    invariant are_chained(onward, visits) and are_walkable(field, open, visits)
+    invariant every other in waiting.items() { is_visited(visits, other) }
+
     // If a route is diverted at this cell, the rest of its old course is free for another.
     freed = match onward[cell] {
       :unused => cell
@@ -58,17 +122,23 @@ fn sweep_inward(grid: Grid, inside: [Bool], open: [Bool], onward: [Onward]) -> S
       :off_map => continue
     }
 
+    spec depth = Depth { offers: depth_of(visits, cell) + 1 }
+
     // The freed cell can also be left out, which frees the one after it.
     if visits[freed] is none {
-      visits[freed] = Visit { onward: :unused, after: cell }
+      visits[freed] = Visit { onward: :unused, after: cell, depth: proof_only(depth) }
       waiting.push_back(freed)
     }
 
     for direction in Direction.all {
+      invariant are_chained(onward, visits) and are_walkable(field, open, visits)
+      invariant every other in waiting.items() { is_visited(visits, other) }
+      invariant is_visited(visits, cell) and depth_of(visits, cell) < depth.offers
+
       neighbor = grid.step(freed, direction) else continue
       if inside[neighbor] { return Sweep { visits, contact: (freed, cell) } }
       if open[neighbor] and visits[neighbor] is none {
-        visits[neighbor] = Visit { onward: :to(freed), after: cell }
+        visits[neighbor] = Visit { onward: :to(freed), after: cell, depth: proof_only(depth) }
         waiting.push_back(neighbor)
       }
     }
@@ -79,17 +149,36 @@ fn sweep_inward(grid: Grid, inside: [Bool], open: [Bool], onward: [Onward]) -> S
 
 // Takes the offer that was made to `first`, and all those that it depends on.
 fn reroute(edit onward: [Onward], first: Cell, visits: [Visit?]) {
+  proved require never_merges(onward), are_chained(onward, visits)
+  proved require is_visited(visits, first), held_by(onward, first) != nothing
+  claim frees(old onward, onward, held_by(old onward, first))
+  claim takes_only_offers(old onward, onward, visits)
+
   var next: Cell? = first
+  proof letting_go_frees(onward, first)
   while next is some(cell) {
+    invariant takes_only_offers(old onward, onward, visits)
+    invariant frees(old onward, let_go(onward, next), held_by(old onward, first))
+    invariant if next is some(taker) { is_due(old onward, onward, visits, taker) }
+
     visit = visits[cell] else panic("a visit comes after a cell that was visited")
+    spec before = let_go(onward, next)
     onward[cell] = visit.onward
     next = visit.after
+    proof handing_over_frees_nothing(before, let_go(onward, next), cell, next else nothing)
   }
 }
 
 fn follow(onward: [Onward], start: Cell, visits: [Visit?]) -> Route {
+  claim is_course(onward, start, result.cells)
+
   var cells: List<Cell> = [start]
-  while onward[cells[cells.size - 1]] is :to(next) { cells.push(next) }
+  while onward[cells[cells.size - 1]] is :to(next) {
+    invariant follows(onward, start, cells)
+
+    cells.push(next)
+  }
+
   gap = cells.first_where(cell => visits[cell] is not none)
     else panic("a route ends on the edge, where every sweep begins")
   Route { cells, gap }

@@ -8,7 +8,7 @@ part proofs/search
 
 import ./field { Cell, Field }
 import ./pen { Pen, Walk, can_reach, covers, is_answer, is_open, is_step, is_walk_to, score_of }
-import ./routes { Route, escape_routes }
+import ./routes { Route, are_escapes, borders, escape_routes, is_distinct, is_escape }
 
 // One of the pens has all the rival answer's pasture, so it scores as much, with no more herders.
 pub spec fn is_matched(field: Field, rival: [Cell], pens: [Pen]) -> Bool {
@@ -44,10 +44,6 @@ fn explore(field: Field, inside: [Bool], herders: [Cell], allowed: Size) -> List
   }
 
   routes = escape_routes(field, inside, herders)
-  if not are_separate_escapes(field, inside, herders, routes) {
-    panic("the routes lead to the edge, and share no cell")
-  }
-
   proof each_route_takes_a_herder(field, inside, herders, routes)
   if herders.size + routes.size > allowed { return [] }
 
@@ -70,28 +66,6 @@ fn explore(field: Field, inside: [Bool], herders: [Cell], allowed: Size) -> List
   var wider = copy pen.inside
   wider[gap] = true
   blocked + explore(field, wider, herders, allowed)
-}
-
-// The routes are found by unproved code, so this checks all that the proof needs of them.
-fn are_separate_escapes(field: Field, inside: [Bool], herders: [Cell], routes: [Route]) -> Bool {
-  proved require inside.size == field.ground.size
-  claim if result { are_escapes(field, inside, herders, routes) }
-
-  routes.all(route => leads_out(field, inside, herders, route.cells))
-    and every j in 0..routes.size {
-      every i in 0..j { routes[i].cells.all(cell => not routes[j].cells.has(cell)) }
-    }
-}
-
-fn leads_out(field: Field, inside: [Bool], herders: [Cell], cells: [Cell]) -> Bool {
-  proved require inside.size == field.ground.size
-  claim if result { is_escape(field, inside, herders, cells) }
-
-  cells.size > 0
-    and cells.all(cell => field.is_grass(cell) and not herders.has(cell))
-    and field.grid.neighbors(cells[0]).any(cell => inside[cell])
-    and field.grid.is_edge(cells[cells.size - 1])
-    and every i in 1..cells.size { field.grid.neighbors(cells[i - 1]).has(cells[i]) }
 }
 
 // Returns the pen that's made by one more herder in each route's gap.

@@ -55,32 +55,6 @@ spec fn fits_by(field: Field, inside: [Bool], herders: [Cell], rival: [Cell], pl
   is_plan_for(field, rival, plan.marks) and agrees(plan.marks, inside, herders)
 }
 
-spec fn is_distinct(cells: [Cell]) -> Bool {
-  every j in 0..cells.size {
-    every i in 0..j { cells[i] != cells[j] }
-  }
-}
-
-spec fn borders(field: Field, inside: [Bool], cell: Cell) -> Bool {
-  any from in 0..inside.size { inside[from] and is_step(field, from, cell) }
-}
-
-spec fn is_escape(field: Field, inside: [Bool], herders: [Cell], cells: [Cell]) -> Bool {
-  cells.size > 0
-    and (every cell in cells { is_open(field, herders, cell) })
-    and borders(field, inside, cells[0])
-    and field.grid.is_edge(cells[cells.size - 1])
-    and every i in 1..cells.size { is_step(field, cells[i - 1], cells[i]) }
-}
-
-spec fn are_separate(routes: [Route]) -> Bool {
-  every j in 0..routes.size {
-    every i in 0..j {
-      every cell in routes[i].cells { not routes[j].cells.has(cell) }
-    }
-  }
-}
-
 spec fn marks_of(field: Field, answer: [Cell]) -> [Mark] {
   range_list(0, field.ground.size).map(cell => mark_of(field, answer, cell))
 }
@@ -167,10 +141,6 @@ proof fn an_escape_meets_a_herder(
     // Otherwise the route would stay inside all the way to the edge.
     prove every i in 0..cells.size { marks[cells[i]] == :inside }
   }
-}
-
-spec fn are_escapes(field: Field, inside: [Bool], herders: [Cell], routes: [Route]) -> Bool {
-  are_separate(routes) and every route in routes { is_escape(field, inside, herders, route.cells) }
 }
 
 proof fn fewest_herders(

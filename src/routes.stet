@@ -2,10 +2,10 @@
 //
 // No two routes share a cell, so each takes a herder of its own. By Menger's theorem that many
 // herders are also enough, one in each route's gap.
-part proofs/routes
+part proofs/routes, proofs/gaps
 
 import ./field { Cell, Direction, Field }
-import ./pen { is_open, is_step }
+import ./pen { Walk, can_reach, is_answer, is_open, is_step, is_walk_to }
 
 pub data Route {
   cells: List<Cell>,  // from beside a cell that's inside, to the edge
@@ -42,11 +42,48 @@ pub spec fn are_escapes(field: Field, inside: [Bool], herders: [Cell], routes: [
   are_separate(routes) and every route in routes { is_escape(field, inside, herders, route.cells) }
 }
 
+pub spec fn cells_outside(inside: [Bool]) -> [Cell] {
+  range_list(0, inside.size).filter(cell => not inside[cell])
+}
+
+// The herd can walk to every cell that's inside without leaving them. None of them is on the edge,
+// and the herders stand on grass outside them.
+pub spec fn is_core(field: Field, inside: [Bool], herders: [Cell]) -> Bool {
+  inside.size == field.ground.size
+    and inside[field.herd]
+    and (every cell in herders { is_open(field, [], cell) and not inside[cell] })
+    and every cell in 0..inside.size {
+      if inside[cell] {
+        can_reach(field, cells_outside(inside), cell) and not field.grid.is_edge(cell)
+      }
+    }
+}
+
+pub spec fn with_gaps(herders: [Cell], routes: [Route]) -> [Cell] {
+  herders + routes.map(route => route.gap)
+}
+
+pub spec fn can_come_beside(field: Field, herders: [Cell], cell: Cell) -> Bool {
+  any from in 0..field.ground.size {
+    can_reach(field, herders, from) and is_step(field, from, cell)
+  }
+}
+
 // Returns the routes that lead from the cells inside to the edge, past these herders. More herders
 // in all their gaps leave no escape, and stand as far from the herd as so few can.
 pub fn escape_routes(field: Field, inside: [Bool], herders: [Cell]) -> List<Route> {
-  proved require inside.size == field.ground.size
+  proved require is_core(field, inside, herders)
   claim are_escapes(field, inside, herders, result)
+  claim is_answer(field, with_gaps(herders, result))
+
+  // That answer's pen has every cell that's inside, and comes up to every gap.
+  claim every cell in 0..inside.size {
+    if inside[cell] { can_reach(field, with_gaps(herders, result), cell) }
+  }
+
+  claim every route in result {
+    route.cells.has(route.gap) and can_come_beside(field, with_gaps(herders, result), route.gap)
+  }
 
   var open = List.filled_by(inside.size, cell => field.is_grass(cell) and not inside[cell])
   for cell in herders { open[cell] = false }
@@ -61,6 +98,10 @@ pub fn escape_routes(field: Field, inside: [Bool], herders: [Cell]) -> List<Rout
     (start, via) = sweep.contact else {
       routes = starts.map(first => follow(onward, first, sweep.visits))
       proof courses_are_escapes(field, inside, herders, open, onward, starts, routes)
+      proof the_gaps_close_the_pen(
+        field, inside, herders, open, onward, starts, sweep.visits, routes,
+      )
+      proof the_pen_comes_up_to_the_gaps(field, inside, herders, routes)
       return routes
     }
 
@@ -91,6 +132,7 @@ data Sweep {
 fn sweep_inward(field: Field, inside: [Bool], open: [Bool], onward: [Onward]) -> Sweep {
   proved require inside.size == field.ground.size, is_laid_out(field, open, onward)
   claim are_chained(onward, result.visits) and are_walkable(field, open, result.visits)
+  claim if result.contact is none { is_finished(field, inside, open, onward, result.visits) }
   claim if result.contact is some((start, via)) {
     is_visited(result.visits, via)
       and held_by(onward, via) == start
@@ -104,6 +146,7 @@ fn sweep_inward(field: Field, inside: [Bool], open: [Bool], onward: [Onward]) ->
   for cell in 0..open.size {
     invariant are_chained(onward, visits) and are_walkable(field, open, visits)
     invariant every other in waiting.items() { is_visited(visits, other) }
+    invariant has_swept_edge(field, open, visits, cell)
 
     if open[cell] and grid.is_edge(cell) {
       visits[cell] = Visit { onward: :off_map, after: none, depth: proof_only(Depth { offers: 0 }) }
@@ -114,6 +157,12 @@ fn sweep_inward(field: Field, inside: [Bool], open: [Bool], onward: [Onward]) ->
   while waiting.pop_front() is some(cell) {
     invariant are_chained(onward, visits) and are_walkable(field, open, visits)
     invariant every other in waiting.items() { is_visited(visits, other) }
+    invariant has_swept_edge(field, open, visits, open.size)
+    invariant every other in 0..visits.size {
+      if is_visited(visits, other) {
+        waiting.items().has(other) or is_swept(field, inside, open, onward, visits, other)
+      }
+    }
 
     // If a route is diverted at this cell, the rest of its old course is free for another.
     freed = match onward[cell] {
@@ -130,10 +179,21 @@ fn sweep_inward(field: Field, inside: [Bool], open: [Bool], onward: [Onward]) ->
       waiting.push_back(freed)
     }
 
-    for direction in Direction.all {
+    proof four_steps_reach_every_neighbor(field, freed)
+    for at, direction in Direction.all {
       invariant are_chained(onward, visits) and are_walkable(field, open, visits)
       invariant every other in waiting.items() { is_visited(visits, other) }
       invariant is_visited(visits, cell) and depth_of(visits, cell) < depth.offers
+      invariant is_visited(visits, freed) and has_swept_edge(field, open, visits, open.size)
+      invariant every other in 0..visits.size {
+        if is_visited(visits, other) and other != cell {
+          waiting.items().has(other) or is_swept(field, inside, open, onward, visits, other)
+        }
+      }
+
+      invariant every done in Direction.all[..at] {
+        if grid.step(freed, done) is some(other) { is_cleared(inside, open, visits, other) }
+      }
 
       neighbor = grid.step(freed, direction) else continue
       if inside[neighbor] { return Sweep { visits, contact: (freed, cell) } }
@@ -170,7 +230,7 @@ fn reroute(edit onward: [Onward], first: Cell, visits: [Visit?]) {
 }
 
 fn follow(onward: [Onward], start: Cell, visits: [Visit?]) -> Route {
-  claim is_course(onward, start, result.cells)
+  claim is_course(onward, start, result.cells) and has_gap_at_first_visit(visits, result)
 
   var cells: List<Cell> = [start]
   while onward[cells[cells.size - 1]] is :to(next) {

@@ -8,7 +8,10 @@ part proofs/search
 
 import ./field { Cell, Field }
 import ./pen { Pen, Walk, can_reach, covers, is_answer, is_open, is_step, is_walk_to, score_of }
-import ./routes { Route, are_escapes, borders, escape_routes, is_distinct, is_escape }
+import ./routes {
+  Route, are_escapes, borders, can_come_beside, cells_outside, escape_routes, is_core, is_distinct,
+  is_escape,
+}
 
 // One of the pens has all the rival answer's pasture, so it scores as much, with no more herders.
 pub spec fn is_matched(field: Field, rival: [Cell], pens: [Pen]) -> Bool {
@@ -30,12 +33,13 @@ pub fn find_pens(field: Field, allowed: Size) -> List<Pen> {
   inside = List.filled_by(field.ground.size, cell => cell == field.herd)
   proof every_answer_fits_at_first(field, inside)
   if field.grid.is_edge(field.herd) { return [] }
+  proof the_herd_alone_is_a_core(field, inside)
   explore(field, inside, [], allowed)
 }
 
 // Searches the answers that have these herders, and keep these cells inside.
 fn explore(field: Field, inside: [Bool], herders: [Cell], allowed: Size) -> List<Pen> {
-  proved require inside.size == field.ground.size, is_distinct(herders)
+  proved require is_core(field, inside, herders), is_distinct(herders)
   claim every pen in result { pen.field == field and pen.herders.size <= allowed }
   claim every rival: List<Cell> {
     if rival.size <= allowed and fits(field, inside, herders, rival) {
@@ -47,17 +51,16 @@ fn explore(field: Field, inside: [Bool], herders: [Cell], allowed: Size) -> List
   proof each_route_takes_a_herder(field, inside, herders, routes)
   if herders.size + routes.size > allowed { return [] }
 
-  pen = close_gaps(field, inside, herders, routes)
+  pen = Pen.close(field, herders + routes.map(route => route.gap))
+    else panic("the gaps close every route")
   route = routes.first() else {
     proof more_herders_gain_nothing(field, inside, herders)
     return [pen]
   }
 
   gap = route.gap
-  if herders.has(gap) or not field.grid.neighbors(gap).any(cell => pen.inside[cell]) {
-    panic("a gap is on the border of its pen")
-  }
-
+  proof a_pen_is_a_core(pen, herders)
+  proof a_pen_is_a_core(pen, herders + [gap])
   proof nothing_is_lost_by_widening(field, inside, herders, routes, pen)
   proof a_gap_is_blocked_or_passed(field, pen.inside, herders, gap)
   blocked = explore(field, pen.inside, herders + [gap], allowed)
@@ -65,22 +68,6 @@ fn explore(field: Field, inside: [Bool], herders: [Cell], allowed: Size) -> List
 
   var wider = copy pen.inside
   wider[gap] = true
+  proof a_core_grows_by_a_step(field, pen.inside, herders, gap)
   blocked + explore(field, wider, herders, allowed)
-}
-
-// Returns the pen that's made by one more herder in each route's gap.
-fn close_gaps(field: Field, inside: [Bool], herders: [Cell], routes: [Route]) -> Pen {
-  proved require inside.size == field.ground.size
-  claim result.field == field and result.herders == herders + routes.map(route => route.gap)
-  claim every cell in 0..inside.size {
-    if inside[cell] { result.inside[cell] }
-  }
-
-  pen = Pen.close(field, herders + routes.map(route => route.gap))
-    else panic("the gaps close every route")
-  if any cell in 0..inside.size { inside[cell] and not pen.inside[cell] } {
-    panic("the gaps are beyond every cell that's inside")
-  }
-
-  pen
 }

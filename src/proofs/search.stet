@@ -285,3 +285,31 @@ proof fn unmet_herders_cost_nothing(field: Field, herders: [Cell], rival: [Cell]
 
   pen.walks_carry_over(field, rival, field, herders)
 }
+
+proof fn the_herd_alone_is_a_core(field: Field, inside: [Bool]) {
+  require inside.size == field.ground.size, not field.grid.is_edge(field.herd)
+  require every cell in 0..inside.size { inside[cell] == (cell == field.herd) }
+  claim is_core(field, inside, [])
+
+  prove is_walk_to(field, cells_outside(inside), Walk { cells: [field.herd] }, field.herd)
+}
+
+proof fn a_pen_is_a_core(tight: Pen, herders: [Cell]) {
+  require every cell in herders { tight.herders.has(cell) }
+  claim is_core(tight.field, tight.inside, herders)
+
+  field = tight.field
+  prove is_walk_to(field, tight.herders, Walk { cells: [field.herd] }, field.herd)
+  pen.walks_carry_over(field, tight.herders, field, cells_outside(tight.inside))
+}
+
+proof fn a_core_grows_by_a_step(field: Field, inside: [Bool], herders: [Cell], gap: Cell) {
+  require is_core(field, inside, herders), borders(field, inside, gap)
+  require is_open(field, herders, gap), not field.grid.is_edge(gap)
+  claim is_core(field, inside.with_item_at(gap, true), herders)
+
+  outside = cells_outside(inside.with_item_at(gap, true))
+  pen.walks_carry_over(field, cells_outside(inside), field, outside)
+  prove can_come_beside(field, outside, gap)
+  routes.one_step_from_beside(field, outside, gap)
+}

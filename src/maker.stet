@@ -46,19 +46,38 @@ pub spec fn is_central(grid: Grid, cell: Cell) -> Bool {
     and is_in_middle_third(grid.row(cell), grid.height)
 }
 
-pub fn make(recipe: Recipe) -> Puzzle {
-  claim result.allowed == recipe.herders
-  claim result.best.field.grid == Grid { width: recipe.width, height: recipe.height }
-  claim has_fair_scores(result)
-  claim has_enough_grass(result.best.field) and has_no_pockets(result.best.field)
-  claim is_central(result.best.field.grid, result.best.field.herd)
+// At worst, with 3 herders on 8 by 16 cells, about one map in 100 makes a puzzle. At that rate, the
+// odds that a seed runs out of maps are less than 1 in 10^40.
+const map_limit = 10_000
+
+pub data NoPuzzle { maps: Size }
+
+pub NoPuzzle is Shown {
+  fn text(self) -> LogLine { "none of {@maps} maps made a puzzle, so try another seed" }
+}
+
+pub fn make(recipe: Recipe, max_maps: Size = map_limit) -> Puzzle {
+  claim terminates
+  claim if succeeds {
+    result.allowed == recipe.herders
+      and result.best.field.grid == Grid { width: recipe.width, height: recipe.height }
+  }
+
+  claim if succeeds { has_fair_scores(result) }
+  claim if succeeds {
+    has_enough_grass(result.best.field) and has_no_pockets(result.best.field)
+  }
+
+  claim if succeeds { is_central(result.best.field.grid, result.best.field.herd) }
 
   var rng = random.new(recipe.seed)
   grid = Grid { width: recipe.width, height: recipe.height }
-  loop {
+  for _ in 0..max_maps {
     field = landscape(edit rng, grid)
     if develop(edit rng, field, recipe.herders) is some(puzzle) { return puzzle }
   }
+
+  fail NoPuzzle { maps: max_maps }
 }
 
 // Few random maps have a roomy pen for so few herders. So this keeps dropping a rock where one more
@@ -80,6 +99,7 @@ fn develop(edit rng: Rng, take start: Field, herders: Herders) -> Puzzle? {
   var field = start
   while is_mostly_grass(field) {
     invariant has_no_pockets(field)
+    decreases grass_count(field)
 
     if Puzzle.of(field, herders) is some(puzzle) and is_worthwhile(puzzle) { return puzzle }
 
@@ -145,6 +165,7 @@ fn pond(edit rng: Rng, grid: Grid) -> List<Cell> {
 // Floods the grass that the herd could never reach, so that nobody wonders whether it scores.
 fn without_pockets(field: Field) -> Field {
   claim result.grid == field.grid and result.herd == field.herd and has_no_pockets(result)
+  claim grass_count(result) <= grass_count(field)
 
   var ground = copy field.ground
   for cell, is_reached in roam(field, []) {

@@ -97,3 +97,9 @@ test "any seed's puzzle keeps to the limits in NOTES.md" (
     }
   }
 }
+
+test "it gives up when it runs out of maps" {
+  recipe = Recipe { seed: 1, width: 8, height: 16, herders: 3 }
+  expect make(recipe, max_maps: 2) fails NoPuzzle { maps: 2 }
+  expect "{NoPuzzle { maps: 2 }}" == "none of 2 maps made a puzzle, so try another seed"
+}

@@ -99,8 +99,12 @@ pub fn roam(field: Field, herders: [Cell]) -> List<Bool> {
       }
     }
 
+    decreases unreached(reached) + waiting.size
+
+    spec to_do = unreached(reached) + waiting.size
     neighbors = field.grid.neighbors(from)
     for at, next in neighbors {
+      invariant unreached(reached) + waiting.size == to_do
       invariant every cell in 0..reached.size {
         if reached[cell] and cell != from {
           waiting.has(cell) or is_explored(field, herders, reached, cell)

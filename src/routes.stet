@@ -93,6 +93,8 @@ pub fn escape_routes(field: Field, inside: [Bool], herders: [Cell]) -> List<Rout
   loop {
     invariant is_laid_out(field, open, onward) and never_merges(onward)
     invariant are_starts(field, inside, open, onward, starts)
+    invariant starts.size <= open.size
+    decreases open.size - starts.size
 
     sweep = sweep_inward(field, inside, open, onward)
     (start, via) = sweep.contact else {
@@ -109,6 +111,7 @@ pub fn escape_routes(field: Field, inside: [Bool], herders: [Cell]) -> List<Rout
     reroute(edit onward, via, sweep.visits)
     proof the_freed_cell_is_a_start(field, inside, open, before, onward, starts, via)
     starts.push(start)
+    proof pigeonhole_in_range(starts, cell => cell, 0, open.size)
   }
 }
 
@@ -164,6 +167,8 @@ fn sweep_inward(field: Field, inside: [Bool], open: [Bool], onward: [Onward]) ->
       }
     }
 
+    decreases unvisited(visits) + waiting.size
+
     // If a route is diverted at this cell, the rest of its old course is free for another.
     freed = match onward[cell] {
       :unused => cell
@@ -171,6 +176,7 @@ fn sweep_inward(field: Field, inside: [Bool], open: [Bool], onward: [Onward]) ->
       :off_map => continue
     }
 
+    spec to_do = unvisited(visits) + waiting.size
     spec depth = Depth { offers: depth_of(visits, cell) + 1 }
 
     // The freed cell can also be left out, which frees the one after it.
@@ -184,6 +190,7 @@ fn sweep_inward(field: Field, inside: [Bool], open: [Bool], onward: [Onward]) ->
       invariant are_chained(onward, visits) and are_walkable(field, open, visits)
       invariant every other in waiting.items() { is_visited(visits, other) }
       invariant is_visited(visits, cell) and depth_of(visits, cell) < depth.offers
+      invariant unvisited(visits) + waiting.size == to_do
       invariant is_visited(visits, freed) and has_swept_edge(field, open, visits, open.size)
       invariant every other in 0..visits.size {
         if is_visited(visits, other) and other != cell {
@@ -220,6 +227,7 @@ fn reroute(edit onward: [Onward], first: Cell, visits: [Visit?]) {
     invariant takes_only_offers(old onward, onward, visits)
     invariant frees(old onward, let_go(onward, next), held_by(old onward, first))
     invariant if next is some(taker) { is_due(old onward, onward, visits, taker) }
+    decreases if next is some(taker) { depth_of(visits, taker) + 1 } else { 0 }
 
     visit = visits[cell] else panic("a visit comes after a cell that was visited")
     spec before = let_go(onward, next)
@@ -230,12 +238,15 @@ fn reroute(edit onward: [Onward], first: Cell, visits: [Visit?]) {
 }
 
 fn follow(onward: [Onward], start: Cell, visits: [Visit?]) -> Route {
+  proved require never_merges(onward), not is_held(onward, start)
   claim is_course(onward, start, result.cells) and has_gap_at_first_visit(visits, result)
 
   var cells: List<Cell> = [start]
   while onward[cells[cells.size - 1]] is :to(next) {
     invariant follows(onward, start, cells)
+    decreases onward.size + 1 - cells.size
 
+    proof a_course_never_loops(onward, cells)
     cells.push(next)
   }
 

@@ -47,6 +47,8 @@ fn explore(field: Field, inside: [Bool], herders: [Cell], allowed: Size) -> List
     }
   }
 
+  decreases (inside.count(is_inside => not is_inside), max(allowed - herders.size, 0))
+
   routes = escape_routes(field, inside, herders)
   proof each_route_takes_a_herder(field, inside, herders, routes)
   if herders.size + routes.size > allowed { return [] }

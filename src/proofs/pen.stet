@@ -8,6 +8,8 @@ spec fn is_explored(field: Field, herders: [Cell], reached: [Bool], cell: Cell) 
   }
 }
 
+spec fn unreached(reached: [Bool]) -> Int { reached.count(is_reached => not is_reached) }
+
 pub proof fn one_step_further(field: Field, herders: [Cell], from: Cell, to: Cell) {
   require can_reach(field, herders, from), is_step(field, from, to), is_open(field, herders, to)
   claim can_reach(field, herders, to)

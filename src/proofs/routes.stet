@@ -61,6 +61,8 @@ spec fn is_visited(visits: [Visit?], cell: Cell) -> Bool {
   0 <= cell < visits.size and visits[cell] is not none
 }
 
+spec fn unvisited(visits: [Visit?]) -> Int { visits.count(visit => visit is none) }
+
 spec data Depth { offers: Int }
 
 spec fn depth_of(visits: [Visit?], cell: Cell) -> Int {
@@ -220,6 +222,24 @@ proof fn courses_share_no_cell(onward: [Onward], a: [Cell], b: [Cell]) {
     prove if i + 1 < a.size { held_by(onward, a[i]) == a[i + 1] and a[i] >= 0 }
     courses_never_meet(onward, a, b, i, j)
   }
+}
+
+proof fn a_course_never_loops(onward: [Onward], cells: [Cell]) {
+  require never_merges(onward), cells.size > 0, 0 <= cells[cells.size - 1] < onward.size
+  require follows(onward, cells[0], cells), not is_held(onward, cells[0])
+  claim cells.size <= onward.size
+
+  prove every i in 0..cells.size { 0 <= cells[i] < onward.size } by {
+    prove if i + 1 < cells.size { held_by(onward, cells[i]) == cells[i + 1] }
+  }
+
+  prove every j in 0..cells.size {
+    every i in 0..j { cells[i] != cells[j] }
+  } by {
+    courses_never_meet(onward, cells, cells, i, j)
+  }
+
+  pigeonhole_in_range(cells, cell => cell, 0, onward.size)
 }
 
 spec fn are_courses(onward: [Onward], starts: [Cell], routes: [Route]) -> Bool {

@@ -84,6 +84,7 @@ pub fn make(recipe: Recipe, max_maps: Size = map_limit) -> Puzzle {
 // herder would stand, which widens the best pen, until the puzzle is good or the map is spoiled.
 fn develop(edit rng: Rng, take start: Field, herders: Herders) -> Puzzle? {
   proved require has_no_pockets(start)
+  claim never panics except ["deep recursion"]
   claim if result is some(puzzle) {
     puzzle.allowed == herders
       and puzzle.best.field.grid == start.grid

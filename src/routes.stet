@@ -73,6 +73,7 @@ pub spec fn can_come_beside(field: Field, herders: [Cell], cell: Cell) -> Bool {
 // in all their gaps leave no escape, and stand as far from the herd as so few can.
 pub fn escape_routes(field: Field, inside: [Bool], herders: [Cell]) -> List<Route> {
   proved require is_core(field, inside, herders)
+  claim never panics
   claim are_escapes(field, inside, herders, result)
   claim is_answer(field, with_gaps(herders, result))
 

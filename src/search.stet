@@ -25,6 +25,7 @@ pub spec fn is_matched(field: Field, rival: [Cell], pens: [Pen]) -> Bool {
 // Returns the pen at the end of each branch. Among them is the widest for each number of herders,
 // up to `allowed`.
 pub fn find_pens(field: Field, allowed: Size) -> List<Pen> {
+  claim never panics except ["deep recursion"]
   claim every pen in result { pen.field == field and pen.herders.size <= allowed }
   claim every rival: List<Cell> {
     if rival.size <= allowed and is_answer(field, rival) { is_matched(field, rival, result) }

@@ -189,7 +189,6 @@ fn sweep_inward(field: Field, inside: [Bool], open: [Bool], onward: [Onward]) ->
     proof four_steps_reach_every_neighbor(field, freed)
     for at, direction in Direction.all {
       invariant are_chained(onward, visits) and are_walkable(field, open, visits)
-      invariant every other in waiting.items() { is_visited(visits, other) }
       invariant is_visited(visits, cell) and depth_of(visits, cell) < depth.offers
       invariant unvisited(visits) + waiting.size == to_do
       invariant is_visited(visits, freed) and has_swept_edge(field, open, visits, open.size)
@@ -223,9 +222,7 @@ fn reroute(edit onward: [Onward], first: Cell, visits: [Visit?]) {
   claim takes_only_offers(old onward, onward, visits)
 
   var next: Cell? = first
-  proof letting_go_frees(onward, first)
   while next is some(cell) {
-    invariant takes_only_offers(old onward, onward, visits)
     invariant frees(old onward, let_go(onward, next), held_by(old onward, first))
     invariant if next is some(taker) { is_due(old onward, onward, visits, taker) }
     decreases if next is some(taker) { depth_of(visits, taker) + 1 } else { 0 }

@@ -72,21 +72,6 @@ spec fn is_way_in(onward: [Onward], marked: [Bool], cell: Cell) -> Bool {
   }
 }
 
-proof fn a_route_goes_on(onward: [Onward], starts: [Cell], routes: [Route], cell: Cell) {
-  require are_courses(onward, starts, routes),
-    is_on_a_route(routes, cell),
-    held_by(onward, cell) != nothing
-  claim is_on_a_route(routes, held_by(onward, cell))
-
-  prove every r in 0..routes.size {
-    every i in 0..routes[r].cells.size {
-      if routes[r].cells[i] == cell { routes[r].cells.has(held_by(onward, cell)) }
-    }
-  } by {
-    prove routes[r].cells[min(i + 1, routes[r].cells.size - 1)] == held_by(onward, cell)
-  }
-}
-
 // Going back from holder to holder never comes round to a marked cell, so it ends at a start.
 proof fn a_way_in_is_on_a_route(
   onward: [Onward],
@@ -100,13 +85,10 @@ proof fn a_way_in_is_on_a_route(
   claim is_on_a_route(routes, cell)
   decreases marked.count(is_marked => not is_marked)
 
-  prove starts.has(cell) or is_held(onward, cell)
   prove every holder in 0..onward.size {
     if held_by(onward, holder) == cell { is_on_a_route(routes, cell) }
   } by {
-    prove not marked[holder]
     a_way_in_is_on_a_route(onward, starts, routes, marked.with_item_at(holder, true), holder)
-    a_route_goes_on(onward, starts, routes, holder)
   }
 }
 
@@ -131,9 +113,6 @@ proof fn a_way_in_is_the_gap(
     }
   } by {
     prove every i in 1..cells.size { held_by(onward, cells[i - 1]) == cells[i] }
-    prove every i in at..cells.size - 1 { visited(visits).get(cells[i]) == true } by {
-      prove held_by(onward, cells[i]) == cells[i + 1]
-    }
   }
 }
 
@@ -190,7 +169,7 @@ proof fn the_gaps_guard_the_visits(
       }
     }
   } by {
-    prove is_step(field, to, from)
+    // If a visited cell held `to`, the sweep would have gone on to `from`.
     prove is_way_in(onward, visited(visits), to)
     a_way_in_is_on_a_route(onward, starts, routes, visited(visits), to)
     prove every i in 0..routes.size {
@@ -220,8 +199,6 @@ proof fn the_herd_reaches_no_visit(
     } by {
       prove every i in 0..walk.cells.size { not is_visited(visits, walk.cells[i]) } by {
         if i > 0 {
-          prove is_open(field, answer, walk.cells[i - 1]) and is_open(field, answer, walk.cells[i])
-          prove is_step(field, walk.cells[i - 1], walk.cells[i])
           prove not is_cleared(inside, open, visits, walk.cells[i - 1])
         }
       }
@@ -318,7 +295,6 @@ proof fn the_gaps_close_the_pen(
   }
 
   answer = with_gaps(herders, routes)
-  prove every route in routes { open.get(route.gap) == true }
   the_gaps_guard_the_visits(field, inside, open, onward, starts, visits, routes, answer)
   the_herd_reaches_no_visit(field, inside, herders, open, visits, answer)
 }

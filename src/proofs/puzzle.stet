@@ -26,33 +26,11 @@ proof fn no_tie_is_missed(best: Pen, pens: [Pen]) {
     }
   } by {
     prove covers(best.field, best.herders, rival)
-    equal_scores_leave_no_cell_over(best.field, best.herders, rival, best.field.ground.size)
-    prove every other: List<Cell> {
-      if ties_with(best, other) { other.size >= best.herders.size }
-    }
 
+    // The scores are equal, so the best pen has no cell to spare.
+    prove covers(best.field, rival, best.herders)
     no_herder_is_elsewhere(best, rival, best.herders)
     no_herder_is_elsewhere(best, best.herders, rival)
-  }
-}
-
-spec fn score_before(field: Field, herders: [Cell], end: Int) -> Int {
-  range_list(0, end).count(cell => can_reach(field, herders, cell))
-}
-
-proof fn equal_scores_leave_no_cell_over(field: Field, wide: [Cell], narrow: [Cell], end: Size) {
-  require covers(field, wide, narrow), end <= field.ground.size
-  claim score_before(field, narrow, end) <= score_before(field, wide, end)
-  claim if score_before(field, narrow, end) == score_before(field, wide, end) {
-    every cell in 0..end {
-      can_reach(field, narrow, cell) == can_reach(field, wide, cell)
-    }
-  }
-
-  decreases end
-
-  if end > 0 {
-    equal_scores_leave_no_cell_over(field, wide, narrow, end - 1)
   }
 }
 

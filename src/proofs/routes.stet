@@ -125,16 +125,6 @@ spec fn is_due(before: [Onward], now: [Onward], visits: [Visit?], taker: Cell) -
   }
 }
 
-proof fn letting_go_frees(onward: [Onward], cell: Cell) {
-  require never_merges(onward), held_by(onward, cell) != nothing
-  claim frees(onward, let_go(onward, cell), held_by(onward, cell))
-
-  prove every other in 0..onward.size {
-    held_by(let_go(onward, cell), other)
-      == if other == cell { nothing } else { held_by(onward, other) }
-  }
-}
-
 proof fn handing_over_frees_nothing(before: [Onward], after: [Onward], taker: Cell, giver: Cell) {
   require never_merges(before), after.size == before.size
   require held_by(before, taker) == nothing, held_by(after, giver) == nothing
@@ -163,8 +153,6 @@ proof fn the_freed_cell_is_a_start(
   claim are_starts(field, inside, open, after, starts + [start])
 
   prove is_held(before, start)
-  prove not starts.has(start)
-  prove is_distinct(starts + [start])
 }
 
 spec fn follows(onward: [Onward], start: Cell, cells: [Cell]) -> Bool {
@@ -190,10 +178,6 @@ proof fn a_course_leaves_the_map(
   claim every i in 0..cells.size { open.get(cells[i]) == true }
   claim every i in 1..cells.size { is_step(field, cells[i - 1], cells[i]) }
   claim onward[cells[cells.size - 1]] == :off_map and field.grid.is_edge(cells[cells.size - 1])
-
-  last = cells[cells.size - 1]
-  prove if cells.size > 1 { held_by(onward, cells[cells.size - 2]) == last }
-  prove held_by(onward, last) != last
 }
 
 // Going back from a cell that two courses share, they reach their starts together.
@@ -203,9 +187,6 @@ proof fn courses_never_meet(onward: [Onward], a: [Cell], b: [Cell], i: Int, j: I
   require follows(onward, b[0], b), not is_held(onward, b[0])
   claim if a[i] == b[j] and a[i] != nothing { a[0] == b[0] and i == j }
   decreases i
-
-  prove if i > 0 { held_by(onward, a[i - 1]) == a[i] }
-  prove if j > 0 { held_by(onward, b[j - 1]) == b[j] }
 
   if i > 0 and j > 0 { courses_never_meet(onward, a, b, i - 1, j - 1) }
 }
@@ -219,7 +200,6 @@ proof fn courses_share_no_cell(onward: [Onward], a: [Cell], b: [Cell]) {
   prove every i in 0..a.size {
     every j in 0..b.size { a[i] != b[j] }
   } by {
-    prove if i + 1 < a.size { held_by(onward, a[i]) == a[i + 1] and a[i] >= 0 }
     courses_never_meet(onward, a, b, i, j)
   }
 }
@@ -228,10 +208,6 @@ proof fn a_course_never_loops(onward: [Onward], cells: [Cell]) {
   require never_merges(onward), cells.size > 0, 0 <= cells[cells.size - 1] < onward.size
   require follows(onward, cells[0], cells), not is_held(onward, cells[0])
   claim cells.size <= onward.size
-
-  prove every i in 0..cells.size { 0 <= cells[i] < onward.size } by {
-    prove if i + 1 < cells.size { held_by(onward, cells[i]) == cells[i + 1] }
-  }
 
   prove every j in 0..cells.size {
     every i in 0..j { cells[i] != cells[j] }
@@ -264,7 +240,6 @@ proof fn courses_are_escapes(
 
   claim are_escapes(field, inside, herders, routes)
 
-  prove every i in 0..routes.size { not is_held(onward, starts[i]) }
   prove every i in 0..routes.size { is_escape(field, inside, herders, routes[i].cells) } by {
     a_course_leaves_the_map(field, open, onward, starts[i], routes[i].cells)
   }

@@ -12,12 +12,13 @@
 3. Nobody can beat the best score.
 4. Every score that's printed can be achieved exactly.
 5. The key shades just the cells that the herd can walk to, on the same map as the puzzle.
-6. The same seed and options always make the same puzzle.
+6. The same seed and options always make the same puzzle, in later versions too.
 
 ## Other rules
 - Just one placement gets the best score, and it takes every herder. At most half of them stand on the edge.
 - The best pen covers at least a fifth of the map.
 - Good is 30% to 60% of the best score, and better is 65% to 90%. Their pens may leave herders over, but need each one that they show.
 - At least 60% of a map is grass, and with no herders the herd can reach all of it. The herd's cell lies at least partly in the middle third, both across and down.
+- If 10,000 maps in a row make no puzzle, the command says to try another seed, writes nothing and exits with 1.
 - `--out` and `--key` replace a file that's there, and can't name the same one. If they only meet through a link to a file that isn't there yet, the key is saved before the command is refused.
 - The key is saved first. If that fails, the puzzle isn't printed or saved.

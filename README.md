@@ -18,19 +18,30 @@ The puzzle is an A4 page of SVG, with good, better and best scores to aim for. I
 | `-o`, `--out FILE` | Where to save the puzzle | standard output |
 | `-k`, `--key FILE` | Where to save the key | no key |
 
-The foot of each page gives its seed and options, so you can make a puzzle's key later. The largest puzzles take up to about half a second. The exit code is 2 for a wrong option, and 1 if a page can't be written.
+The foot of each page gives its seed and options, so you can make a puzzle's key later. The largest puzzles take up to about half a second. The exit code is 2 for a wrong option, and 1 if a page can't be written or a seed makes no puzzle.
 
 ## What's proved
 
 For every puzzle that it makes:
 - Each of the three scores is exactly what some placement of herders achieves on the same map, and good < better < best.
 - Those placements leave no route to the edge, use no more than the allowed herders, and put them only on grass that the herd isn't standing on.
-- No placement of the allowed herders scores more than the best, and none matches it with fewer.
-- A pen's cells are just those that the herd can walk to.
+- No placement of the allowed herders scores more than the best. Only the key's placement matches it, and that takes every herder.
+- A pen's cells are just those that the herd can walk to. The edge is the map's outer ring: the cells from which one step leaves it.
+- The herd would escape from the good or the better pen if any of its herders left.
+- The map has the size and the herders that the maker was asked for. It keeps to the limits in NOTES.md on the best pen's size, herders on the edge, the lesser scores, the share of grass, grass out of the herd's reach, and where the herd starts.
 
-**Checked at run time.** The code that finds escape routes isn't proved. The search checks its answer on every branch, and stops the program if it's wrong. The proof of the best score rests on that check.
+Making a puzzle always ends. The search, with its route finder, is proved throughout and rests on no run-time check. It can't panic unless it runs out of stack or memory.
 
-**Only tested:** that a puzzle always comes out, which cells count as the edge, that just one placement gets the best score, that a seed repeats its puzzle, the drawing and the command line. The tests compare the search with trying every placement on small maps, and replay the key's herders on the map that they read back from the SVG.
+The proofs stop at the finished puzzle, before it's drawn.
+
+## What's only tested
+
+- **That a seed makes a puzzle.** The maker gives up after 10,000 random maps, where the hardest options need about 100 on average. Scattering the ponds and rocks isn't proved not to panic.
+- **That a seed always makes the same puzzle.** The tests pin one for every size and number of herders, and make a key again from a page's footer.
+- **That the pages show the puzzle truly.** The tests read back the rocks, ponds, shading, labels, scores and sentences, and replay the key's herders on that map. Colors and layout are only compared with one pair of pages that was checked by eye.
+- **The command line,** and how it saves files.
+
+The tests also compare the search with trying every placement on small maps.
 
 ## The code
 
@@ -43,4 +54,5 @@ For every puzzle that it makes:
 | puzzle.stet | The choice of the three scores |
 | maker.stet | Random maps, and what makes one worth solving |
 | picture.stet, sprites.svg, pages.stet | The drawing |
-| proofs/ | The lemmas behind pen.stet and search.stet |
+| proofs/ | The lemmas behind the claims |
+| golden/ | A puzzle and its key, which a test compares with what's drawn |

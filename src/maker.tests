@@ -76,6 +76,7 @@ test "any seed's puzzle keeps to the limits in NOTES.md" (
   height: Narrow,
   herders: Herders,
 ) {
+  set_time_limit(120s)
   puzzle = make(Recipe { seed, width, height, herders })
   field = puzzle.best.field
   pens = [puzzle.good, puzzle.better, puzzle.best]

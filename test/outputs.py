@@ -1,6 +1,68 @@
 #!/usr/bin/env python3
 """Sends the pages through a real shell's redirections, which the simulated machine doesn't have."""
+import itertools
 import subprocess
+import tempfile
+from pathlib import Path
 
-result = subprocess.run(["bash", "-c", '"$PROGRAM" --seed 1 --key a > a'], timeout=60)
-assert result.returncode == 2, f"the puzzle was printed to its key's file: {result}"
+WAYS = {
+    "name": "{option} {place}",
+    "full path": '{option} "$PWD"/{place}',
+    "link": "{option} link-{place}",
+    "descriptor": "{option} /dev/fd/{fd} {fd}> {place}",
+    "/dev/stdout": "{option} /dev/stdout > {place}",
+    "printing": "> {place}",
+}
+
+# Each makes the places a and b. What a pipe carries ends up in a file of the place's name.
+SETUPS = {
+    "new file": "",
+    "old file": "touch a b",
+    "pipe": """
+        exec 7> >(cat > piped-a); ln -s /dev/fd/7 a; first=$!
+        exec 8> >(cat > piped-b); ln -s /dev/fd/8 b; second=$!
+        trap 'exec 7>&- 8>&-; wait $second $first; mv piped-a a; mv piped-b b' EXIT
+    """,
+}
+
+
+def run(kind, arguments):
+    """Returns the exit code, the messages, and what arrived in a and in b."""
+    script = f"""
+        ln -s a link-a; ln -s b link-b
+        {SETUPS[kind]}
+        "$PROGRAM" --seed 1 {arguments}
+    """
+    with tempfile.TemporaryDirectory() as folder:
+        result = subprocess.run(
+            ["bash", "-c", script], cwd=folder, capture_output=True, text=True, timeout=60
+        )
+        places = [Path(folder, place) for place in "ab"]
+        contents = [place.read_bytes() if place.exists() else b"" for place in places]
+        return (result.returncode, result.stderr, *contents)
+
+
+def send(kind, key_way, key_place, puzzle_way, puzzle_place):
+    key = WAYS[key_way].format(option="--key", place=key_place, fd=3)
+    puzzle = WAYS[puzzle_way].format(option="--out", place=puzzle_place, fd=4)
+    return run(kind, f"{key} {puzzle}")
+
+
+_, _, KEY, PUZZLE = run("new file", "--key a --out b")
+assert b"<title>The Widest Pen: Key<" in KEY and b"<title>Close the Widest Pen<" in PUZZLE
+
+wrong = []
+for kind, key_way, puzzle_way in itertools.product(SETUPS, WAYS, WAYS):
+    if key_way == "printing":
+        continue  # Without --key there's no key.
+
+    case = f"{kind}, key by {key_way}, puzzle by {puzzle_way}"
+    ways = {key_way, puzzle_way}
+
+    # One place is refused, and left alone unless a link only leads there once the key is saved.
+    is_seen_late = kind == "new file" and ways in ({"link", "name"}, {"link", "full path"})
+    code, message, arrived, _ = send(kind, key_way, "a", puzzle_way, "a")
+    if code != 2 or "same file" not in message or arrived != (KEY if is_seen_late else b""):
+        wrong.append(f"one {case}: exit {code}, {len(arrived)} bytes, {message!r}")
+
+assert not wrong, "\n".join([*wrong, f"{len(wrong)} cases are wrong"])

@@ -20,5 +20,6 @@
 - Good is 30% to 60% of the best score, and better is 65% to 90%. Their pens may leave herders over, but need each one that they show.
 - At least 60% of a map is grass, and with no herders the herd can reach all of it. The herd's cell lies at least partly in the middle third, both across and down.
 - If 10,000 maps in a row make no puzzle, the command says to try another seed, writes nothing and exits with 1.
-- `--out` and `--key` replace a file that's there, and can't name the same one. If they only meet through a link to a file that isn't there yet, the key is saved before the command is refused.
+- `--out` and `--key` replace a file that's there.
+- The puzzle and its key can't go to the same file, pipe or device, even by a link or through standard output. That's refused with exit code 2. If they only meet through a link to a file that isn't there yet, the key is saved before the command is refused.
 - The key is saved first. If that fails, the puzzle isn't printed or saved.

@@ -31,11 +31,13 @@ fn footer_of(recipe: Recipe) -> Text {
   "Seed {recipe.seed} · width {recipe.width} · height {recipe.height} · {recipe.herders} herders"
 }
 
-fn would_overwrite_key(options: Options) -> Bool {
-  (some(out), some(key)) = (options.out, options.key) else return false
+fn would_share_file(options: Options) -> Bool {
+  key = options.key?.path() else return false
+  out = options.out?.path() else return io.is_same_file("/dev/stdout", key)
+  if io.is_same_file(out, key) { return true }
 
   // Unlike is_same_file, this works before the files exist.
-  io.is_within(out.path(), key.path()) and io.is_within(key.path(), out.path())
+  io.is_within(out, key) and io.is_within(key, out)
 }
 
 fn write_page(file: cli.File?, page: Html) {
@@ -43,11 +45,11 @@ fn write_page(file: cli.File?, page: Html) {
 }
 
 fn refuse_same_file() -> u8 {
-  cli.report(cli.invalid(program, "--out and --key name the same file"))
+  cli.report(cli.invalid(program, "the puzzle and its key can't go to the same file"))
 }
 
 fn run(options: Options) -> u8 {
-  if would_overwrite_key(options) { return refuse_same_file() }
+  if would_share_file(options) { return refuse_same_file() }
 
   recipe = recipe_of(options)
   puzzle = maker.make(recipe)
@@ -56,7 +58,7 @@ fn run(options: Options) -> u8 {
   if options.key is some(key) { write_page(key, pages.key_page(puzzle, footer_of(recipe))) }
 
   // A link to the key can't be recognized until the key exists.
-  if would_overwrite_key(options) { return refuse_same_file() }
+  if would_share_file(options) { return refuse_same_file() }
 
   write_page(options.out, pages.puzzle_page(puzzle, footer_of(recipe)))
   0

@@ -71,7 +71,7 @@ test "a number that's out of range is refused" with scenarios {
 test "the puzzle can't be saved over its key" with scenarios {
   with_tool(() => {
     result = run_command("--out a.svg --key ./a.svg")
-    expect result.exit_code == 2 and result.stderr.contains("name the same file")
+    expect result.exit_code == 2 and result.stderr.contains("can't go to the same file")
     expect read_file("a.svg") is none
   })
 }
@@ -83,7 +83,7 @@ test "nor by a link to a key that isn't there yet" with scenarios {
     })
 
     result = run_command("--seed 1 --out link.svg --key k.svg")
-    expect result.exit_code == 2 and result.stderr.contains("name the same file")
+    expect result.exit_code == 2 and result.stderr.contains("can't go to the same file")
     expect read_file("k.svg") is some(key) and key.contains("The Widest Pen: Key")
   })
 }

@@ -51,6 +51,9 @@ def send(kind, key_way, key_place, puzzle_way, puzzle_place):
 _, _, KEY, PUZZLE = run("new file", "--key a --out b")
 assert b"<title>The Widest Pen: Key<" in KEY and b"<title>Close the Widest Pen<" in PUZZLE
 
+result = run("new file", "--key a --out >(cat > b) && wait $!")
+assert result == (0, "", KEY, PUZZLE), f"the puzzle can't be piped: {result[:2]}"
+
 wrong = []
 for kind, key_way, puzzle_way in itertools.product(SETUPS, WAYS, WAYS):
     if key_way == "printing":

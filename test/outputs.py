@@ -51,9 +51,6 @@ def send(kind, key_way, key_place, puzzle_way, puzzle_place):
 _, _, KEY, PUZZLE = run("new file", "--key a --out b")
 assert b"<title>The Widest Pen: Key<" in KEY and b"<title>Close the Widest Pen<" in PUZZLE
 
-result = run("new file", "--key a --out >(cat > b) && wait $!")
-assert result == (0, "", KEY, PUZZLE), f"the puzzle can't be piped: {result[:2]}"
-
 wrong = []
 for kind, key_way, puzzle_way in itertools.product(SETUPS, WAYS, WAYS):
     if key_way == "printing":
@@ -66,6 +63,12 @@ for kind, key_way, puzzle_way in itertools.product(SETUPS, WAYS, WAYS):
     is_seen_late = kind == "new file" and ways in ({"link", "name"}, {"link", "full path"})
     code, message, arrived, _ = send(kind, key_way, "a", puzzle_way, "a")
     if code != 2 or "same file" not in message or arrived != (KEY if is_seen_late else b""):
-        wrong.append(f"one {case}: exit {code}, {len(arrived)} bytes, {message!r}")
+        wrong.append(f"one place, {case}: exit {code}, {len(arrived)} bytes, {message!r}")
+
+    # Two places each get their own page. Standard output can only lead to one of them.
+    if not ways <= {"/dev/stdout", "printing"}:
+        result = send(kind, key_way, "a", puzzle_way, "b")
+        if result != (0, "", KEY, PUZZLE):
+            wrong.append(f"two places, {case}: exit {result[0]}, {result[1]!r}")
 
 assert not wrong, "\n".join([*wrong, f"{len(wrong)} cases are wrong"])

@@ -34,9 +34,9 @@ fn footer_of(recipe: Recipe) -> Text {
 fn would_share_file(options: Options) -> Bool {
   key = options.key?.path() else return false
   out = options.out?.path() else return io.is_same_file("/dev/stdout", key)
-  if io.is_same_file(out, key) { return true }
+  if io.stat(out) is not none or io.stat(key) is not none { return io.is_same_file(out, key) }
 
-  // Unlike is_same_file, this works before the files exist.
+  // Files that don't exist yet can only be compared by their paths.
   io.is_within(out, key) and io.is_within(key, out)
 }
 

@@ -30,13 +30,13 @@ For every puzzle that it makes:
 - The herd would escape from the good or the better pen if any of its herders left.
 - The map has the size and the herders that the maker was asked for. It keeps to the limits in NOTES.md on the best pen's size, herders on the edge, the lesser scores, the share of grass, grass out of the herd's reach, and where the herd starts.
 
-Making a puzzle always ends. The search, with its route finder, is proved throughout and rests on no run-time check. It can't panic unless it runs out of stack or memory.
+The maker always ends, with a puzzle or by giving up, and can't panic unless it runs out of stack or memory. The search, with its route finder, is proved throughout and rests on no run-time check.
 
 The proofs stop at the finished puzzle, before it's drawn.
 
 ## What's only tested
 
-- **That a seed makes a puzzle.** The maker gives up after 10,000 random maps, where the hardest options need about 100 on average. Scattering the ponds and rocks isn't proved not to panic.
+- **That a seed makes a puzzle.** The maker gives up after 10,000 random maps, where the hardest options need about 100 on average.
 - **That a seed always makes the same puzzle.** The tests pin one for every size and number of herders, and make a key again from a page's footer.
 - **That the pages show the puzzle truly.** The tests read back the rocks, ponds, shading, labels, scores and sentences, and replay the key's herders on that map. Colors and layout are only compared with one pair of pages that was checked by eye.
 - **The command line,** and how it saves files.

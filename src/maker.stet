@@ -58,6 +58,7 @@ pub NoPuzzle is Shown {
 
 pub fn make(recipe: Recipe, max_maps: Size = map_limit) -> Puzzle {
   claim terminates
+  claim never panics except ["deep recursion"]
   claim if succeeds {
     result.allowed == recipe.herders
       and result.best.field.grid == Grid { width: recipe.width, height: recipe.height }
@@ -132,6 +133,8 @@ fn is_worthwhile(puzzle: Puzzle) -> Bool {
 const cells_per_pond = 40
 
 fn landscape(edit rng: Rng, grid: Grid) -> Field {
+  proved require has_allowed_sides(grid)
+  claim never panics
   claim result.grid == grid and is_central(grid, result.herd) and has_no_pockets(result)
 
   size = grid.width * grid.height
@@ -150,17 +153,47 @@ fn landscape(edit rng: Rng, grid: Grid) -> Field {
   without_pockets(Field { grid, ground, herd })
 }
 
-fn near_middle(edit rng: Rng, side: Size) -> Int { rng.between(side / 3, side - 1 - side / 3) }
+fn near_middle(edit rng: Rng, side: Size) -> Int {
+  proved require side > 0
+
+  rng.between(side / 3, side - 1 - side / 3)
+}
 
 // A cell that touches the pond twice is twice as likely to join it, which keeps ponds plump.
 fn pond(edit rng: Rng, grid: Grid) -> List<Cell> {
+  proved require has_allowed_sides(grid)
+  claim never panics
+  claim every cell in result { grid.has(cell) }
+
   var cells: List<Cell> = [rng.below(grid.width * grid.height)]
-  for _ in 1..rng.between(4, 9) {
-    shore = cells.flat_map(cell => grid.neighbors(cell)).filter(cell => not cells.has(cell))
+  for size in 1..rng.between(4, 9) {
+    invariant cells.size == size
+    invariant every cell in cells { grid.has(cell) }
+
+    proof a_small_pond_has_a_shore(grid, cells)
+    shore = shore_of(grid, cells)
     cells.push(rng.choice(shore) else panic("a pond is smaller than the map"))
   }
 
   cells
+}
+
+// Lists each dry cell once for every side that it shares with the water.
+fn shore_of(grid: Grid, water: [Cell]) -> List<Cell> {
+  proved require has_allowed_sides(grid), every cell in water { grid.has(cell) }
+  claim never panics
+  claim every cell in result { grid.has(cell) }
+  claim if has_shore(grid, water) { result.size > 0 }
+
+  var shore = List<Cell>()
+  for at, cell in water {
+    invariant every dry in shore { grid.has(dry) }
+    invariant shore.size > 0 or every wet in water[..at] { is_surrounded(grid, water, wet) }
+
+    shore.append(grid.neighbors(cell).filter(other => not water.has(other)))
+  }
+
+  shore
 }
 
 // Floods the grass that the herd could never reach, so that nobody wonders whether it scores.

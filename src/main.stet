@@ -48,11 +48,11 @@ fn refuse_same_file() -> u8 {
   cli.report(cli.invalid(program, "the puzzle and its key can't go to the same file"))
 }
 
-fn run(options: Options) -> u8 {
+fn run(options: Options, max_maps: Size) -> u8 {
   if would_share_file(options) { return refuse_same_file() }
 
   recipe = recipe_of(options)
-  puzzle = maker.make(recipe)
+  puzzle = maker.make(recipe, max_maps)
 
   // The key goes first, so that no puzzle is put out when its key couldn't be saved.
   if options.key is some(key) { write_page(key, pages.key_page(puzzle, footer_of(recipe))) }
@@ -64,7 +64,9 @@ fn run(options: Options) -> u8 {
   0
 }
 
-fn main() -> u8 {
+fn command(max_maps: Size) -> u8 {
   options = cli.read<Options>(program) catch e { return cli.report(e) }
-  run(options) catch e { io.report(1, "widest-pen: {e}") }
+  run(options, max_maps) catch e { io.report(1, "widest-pen: {e}") }
 }
+
+fn main() -> u8 { command(maker.map_limit) }

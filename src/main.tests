@@ -109,3 +109,15 @@ test "no puzzle is printed if its key can't be saved" with scenarios {
     }
   })
 }
+
+test "a seed that runs out of maps writes nothing" with scenarios {
+  scenarios.run(() => command(max_maps: 2), autostart: false, () => {
+    write_file("k.svg", "old")
+    expect run_command("--seed 1 --width 8 --height 16 --herders 3 --key k.svg") == CommandResult {
+      exit_code: 1,
+      stderr: "widest-pen: none of 2 maps made a puzzle, so try another seed\n",
+    }
+
+    expect read_file("k.svg") == "old"
+  })
+}

@@ -48,7 +48,7 @@ pub spec fn is_central(grid: Grid, cell: Cell) -> Bool {
 
 // At worst, with 3 herders on 8 by 16 cells, about one map in 100 makes a puzzle. At that rate, the
 // odds that a seed runs out of maps are less than 1 in 10^40.
-const map_limit = 10_000
+pub const map_limit = 10_000
 
 pub data NoPuzzle { maps: Size }
 

@@ -168,7 +168,6 @@ fn pond(edit rng: Rng, grid: Grid) -> List<Cell> {
   var cells: List<Cell> = [rng.below(grid.width * grid.height)]
   for size in 1..rng.between(4, 9) {
     invariant cells.size == size
-    invariant every cell in cells { grid.has(cell) }
 
     proof a_small_pond_has_a_shore(grid, cells)
     shore = shore_of(grid, cells)
@@ -187,7 +186,6 @@ fn shore_of(grid: Grid, water: [Cell]) -> List<Cell> {
 
   var shore = List<Cell>()
   for at, cell in water {
-    invariant every dry in shore { grid.has(dry) }
     invariant shore.size > 0 or every wet in water[..at] { is_surrounded(grid, water, wet) }
 
     shore.append(grid.neighbors(cell).filter(other => not water.has(other)))

@@ -148,10 +148,6 @@ fn sweep_inward(field: Field, inside: [Bool], open: [Bool], onward: [Onward]) ->
   var visits = List<Visit?>.filled(open.size, none)
   var waiting = Deque<Cell>()
   for cell in 0..open.size {
-    invariant are_chained(onward, visits) and are_walkable(field, open, visits)
-    invariant every other in waiting.items() { is_visited(visits, other) }
-    invariant has_swept_edge(field, open, visits, cell)
-
     if open[cell] and grid.is_edge(cell) {
       visits[cell] = Visit { onward: :off_map, after: none, depth: proof_only(Depth { offers: 0 }) }
       waiting.push_back(cell)
@@ -161,7 +157,6 @@ fn sweep_inward(field: Field, inside: [Bool], open: [Bool], onward: [Onward]) ->
   while waiting.pop_front() is some(cell) {
     invariant are_chained(onward, visits) and are_walkable(field, open, visits)
     invariant every other in waiting.items() { is_visited(visits, other) }
-    invariant has_swept_edge(field, open, visits, open.size)
     invariant every other in 0..visits.size {
       if is_visited(visits, other) {
         waiting.items().has(other) or is_swept(field, inside, open, onward, visits, other)

@@ -19,7 +19,6 @@ proof fn a_small_pond_has_a_shore(grid: Grid, cells: [Cell]) {
 
   if not has_shore(grid, cells) {
     size = grid.width * grid.height
-    with_no_shore_all_cells_are_alike(grid, cells, cells[0])
     prove every cell in 0..size { cells.has(cell) } by {
       with_no_shore_all_cells_are_alike(grid, cells, cell)
     }

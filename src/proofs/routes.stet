@@ -197,6 +197,7 @@ proof fn courses_share_no_cell(onward: [Onward], a: [Cell], b: [Cell]) {
   require is_course(onward, b[0], b), not is_held(onward, b[0])
   claim every cell in a { not b.has(cell) }
 
+  // Courses that shared a cell would share their start.
   prove every i in 0..a.size {
     every j in 0..b.size { a[i] != b[j] }
   } by {
@@ -209,6 +210,7 @@ proof fn a_course_never_loops(onward: [Onward], cells: [Cell]) {
   require follows(onward, cells[0], cells), not is_held(onward, cells[0])
   claim cells.size <= onward.size
 
+  // A cell lies at just one distance from the start, so none comes twice.
   prove every j in 0..cells.size {
     every i in 0..j { cells[i] != cells[j] }
   } by {

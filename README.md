@@ -18,7 +18,7 @@ The puzzle is an A4 page of SVG, with good, better and best scores to aim for. I
 | `-o`, `--out FILE` | Where to save the puzzle | standard output |
 | `-k`, `--key FILE` | Where to save the key | no key |
 
-The foot of each page gives its seed and options, so you can make a puzzle's key later. The largest puzzles take up to about half a second. The exit code is 2 for a wrong option, and 1 if a page can't be written or a seed makes no puzzle.
+The foot of each page gives its seed and options, so you can make a puzzle's key later. The largest puzzles take up to about half a second. The exit code is 2 for a wrong option, and 1 if a page can't be written or a seed makes no puzzle. If the reader of standard output has gone, it's 141.
 
 ## What's proved
 
@@ -39,7 +39,7 @@ The proofs stop at the finished puzzle, before it's drawn.
 - **That a seed makes a puzzle.** The maker gives up after 10,000 random maps, where the hardest options need about 100 on average.
 - **That a seed always makes the same puzzle.** The tests pin one for every size and number of herders, and make a key again from a page's footer.
 - **That the pages show the puzzle truly.** The tests read back the rocks, ponds, shading, labels, scores and sentences, and replay the key's herders on that map. Colors and layout are only compared with one pair of pages that was checked by eye.
-- **The command line,** and how it saves files.
+- **The command line,** and how it saves files. A script sends the pages to files and pipes, by name, link, descriptor and standard output.
 
 The tests also compare the search with trying every placement on small maps.
 

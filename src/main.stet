@@ -1,20 +1,21 @@
-// widest-pen [--seed N] [--width N] [--height N] [--herders N] [--out FILE] [--key FILE]
+// widest-pen [--seed N] [--width N] [--height N] [--herders N] [--text] [--out FILE] [--key FILE]
 import cli
 import io
-import markup
 import ./maker { Herders, Recipe, Side }
 import ./pages
+import ./text_form
 
 const program = "widest-pen"
 
 // Makes an enclosure puzzle with scores to beat, as a page of SVG.
 data Options {
-  seed: u64?,            // which puzzle to make, or else a random one
-  width: Side = 10,      // columns in the map
-  height: Side = 10,     // rows in the map
+  seed: u64?,  // which puzzle to make, or else a random one
+  width: Side = 10,  // columns in the map
+  height: Side = 10,  // rows in the map
   herders: Herders = 5,  // how many herders the reader may place
-  out: cli.File?,        // save the puzzle here instead of printing it
-  key: cli.File?,        // also save the answer key here
+  text: Bool,  // give the map and its answers as plain text, in place of the puzzle's page
+  out: cli.File?,  // save the puzzle here instead of printing it
+  key: cli.File?,  // also save the answer key here
 }
 
 Options is cli.Cli { out as "-o --out", key as "-k --key" }
@@ -40,9 +41,7 @@ fn would_share_file(options: Options) -> Bool {
   io.is_within(out, key) and io.is_within(key, out)
 }
 
-fn write_page(file: cli.File?, page: Html) {
-  io.save_or_print(file?.path(), add => add(page.text()))
-}
+fn write_page(file: cli.File?, page: Str) { io.save_or_print(file?.path(), add => add(page)) }
 
 fn refuse_same_file() -> u8 {
   cli.report(cli.invalid(program, "the puzzle and its key can't go to the same file"))
@@ -53,14 +52,21 @@ fn run(options: Options, max_maps: Size) -> u8 {
 
   recipe = recipe_of(options)
   puzzle = maker.make(recipe, max_maps)
+  footer = footer_of(recipe)
 
   // The key goes first, so that no puzzle is put out when its key couldn't be saved.
-  if options.key is some(key) { write_page(key, pages.key_page(puzzle, footer_of(recipe))) }
+  if options.key is some(key) { write_page(key, pages.key_page(puzzle, footer).text()) }
 
   // A link to the key can't be recognized until the key exists.
   if would_share_file(options) { return refuse_same_file() }
 
-  write_page(options.out, pages.puzzle_page(puzzle, footer_of(recipe)))
+  page: Text = if options.text {
+    text_form.write(puzzle)
+  } else {
+    pages.puzzle_page(puzzle, footer).text()
+  }
+
+  write_page(options.out, page)
   0
 }
 

@@ -121,3 +121,31 @@ test "a seed that runs out of maps writes nothing" with scenarios {
     expect read_file("k.svg") == "old"
   })
 }
+
+const seed_7 = """
+  .#..##...#
+  ..........
+  ...~~.~~~~
+  ..#H~..~~~
+  ..#.~...~~
+  ..#.....~#
+  .#....#...
+  #.........
+  ~##....#..
+  #~##.##...
+  herders 5
+  good 14: E6, E7, F8, H8, E10
+  better 28: F2, I7, H8, E10
+  best 32: D2, G2, J7, I8, E10
+
+  """
+
+test "the text takes the place of the puzzle's page, and the key stays" with scenarios {
+  with_tool(() => {
+    expect run_command("--seed 7 --text") == CommandResult { stdout: seed_7 }
+    expect run_command("--seed 7 --text --out p.txt --key k.svg") == CommandResult {}
+    expect read_file("p.txt") == seed_7
+    expect run_command("--seed 7 --key usual.svg").exit_code == 0
+    expect read_file("k.svg") == read_file("usual.svg")
+  })
+}

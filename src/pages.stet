@@ -1,29 +1,15 @@
 // Lays out the puzzle and its key, each as an A4 page of SVG.
 import markup
 import ./field { Grid }
+import ./medals { Award, awards_of, herder_names }
 import ./pen { Pen }
 import ./picture { cell_size }
 import ./puzzle { Puzzle }
 
-table Medal | title: Str | color: Str | stars: Str {
-  good      | "Good"     | "#e9b78c"  | "★"
-  better    | "Better"   | "#d5dbe0"  | "★★"
-  best      | "Best"     | "#ffc94d"  | "★★★"
-}
-
-// Both pages take a medal's score from here, so they can't disagree.
-fn pen_for(puzzle: Puzzle, medal: Medal) -> read Pen {
-  match medal {
-    :good => puzzle.good
-    :better => puzzle.better
-    :best => puzzle.best
-  }
-}
-
 pub fn puzzle_page(puzzle: Puzzle, footer: Str) -> Html {
   field = puzzle.best.field
   map: Html = "{picture.draw_field(field)}{picture.draw_labels(field.grid)}"
-  medals = Medal.all.map(medal => badge(puzzle, medal, 110 + 175 * Int(medal), 1072))
+  medals = awards_of(puzzle).map(award => badge(award, 110 + 175 * Int(award.medal), 1072))
   body: Html = """
     <g font-size="18" text-anchor="middle">
     <text x="420" y="122">The bison walk across, up or down, never diagonally, and never over rocks or water.</text>
@@ -43,23 +29,24 @@ pub fn puzzle_page(puzzle: Puzzle, footer: Str) -> Html {
 pub fn key_page(puzzle: Puzzle, footer: Str) -> Html {
   best = puzzle.best
   grid = best.field.grid
+  awards = awards_of(puzzle)
   map: Html = "{picture.draw_pen(best)}{picture.draw_count(best)}{picture.draw_labels(grid)}"
   body: Html = """
     <text x="420" y="120" font-size="18" text-anchor="middle">No pen with {puzzle.allowed} herders holds more than these {best.score()} squares. The bison stand on number 1.</text>
     {fitted(map, grid, Frame { middle: 350, top: 176, side: 550 })}
-    {badge(puzzle, :best, 684, 451)}
+    {badge(Award { medal: :best, pen: best }, 684, 451)}
     {positions(best, 350, 756)}
-    {lesser_answer(puzzle, :good, 240)}
-    {lesser_answer(puzzle, :better, 600)}
+    {lesser_answer(awards[0], 240)}
+    {lesser_answer(awards[1], 600)}
     """
   page("The Widest Pen: Key", body, footer)
 }
 
-fn lesser_answer(puzzle: Puzzle, medal: Medal, middle: Int) -> Html {
-  pen = pen_for(puzzle, medal)
+fn lesser_answer(award: Award, middle: Int) -> Html {
+  pen = award.pen
   """
     {fitted(picture.draw_pen(pen), pen.field.grid, Frame { middle, top: 864, side: 230 })}
-    {badge(puzzle, medal, middle - 35, 818)}
+    {badge(award, middle - 35, 818)}
     {positions(pen, middle, 1118)}
     """
 }
@@ -101,19 +88,18 @@ fn team(count: Size) -> Html {
   "<g class='team' transform='translate(420 958) scale(.48)'>{herders}</g>"
 }
 
-fn badge(puzzle: Puzzle, medal: Medal, x: Int, y: Int) -> Html {
+fn badge(award: Award, x: Int, y: Int) -> Html {
   """
     <g transform="translate({x} {y})" font-weight="bold">
-    <circle r="34" fill="{medal.color}" stroke="#35502a" stroke-width="2"/>
+    <circle r="34" fill="{award.medal.color}" stroke="#35502a" stroke-width="2"/>
     <circle r="28" fill="none" stroke="#fff" stroke-width="2"/>
-    <text y="10" font-size="28" text-anchor="middle" class="{medal.name}">{pen_for(puzzle, medal).score()}</text>
-    <text x="44" y="-2" font-size="20">{medal.title}</text>
-    <text x="44" y="20" font-size="18" fill="#c98a00">{medal.stars}</text>
+    <text y="10" font-size="28" text-anchor="middle" class="{award.medal.name}">{award.pen.score()}</text>
+    <text x="44" y="-2" font-size="20">{award.medal.title}</text>
+    <text x="44" y="20" font-size="18" fill="#c98a00">{award.medal.stars}</text>
     </g>
     """
 }
 
 fn positions(pen: Pen, x: Int, y: Int) -> Html {
-  names = pen.herders.sorted().map(cell => picture.cell_name(pen.field.grid, cell))
-  "<text x='{x}' y='{y}' font-size='14' text-anchor='middle'>Herders on {names.join(", ")}</text>"
+  "<text x='{x}' y='{y}' font-size='14' text-anchor='middle'>Herders on {herder_names(pen)}</text>"
 }

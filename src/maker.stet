@@ -4,7 +4,7 @@ part proofs/maker
 import random { Rng }
 import ./field { Cell, Field, Grid, Ground }
 import ./pen { can_reach, roam }
-import ./puzzle { Puzzle, points }
+import ./puzzle { Puzzle, has_one_answer, points }
 import ./search { find_pens }
 
 pub type Side = Int where 8 <= it <= 16
@@ -20,8 +20,10 @@ pub spec fn has_fair_scores(puzzle: Puzzle) -> Bool {
   best = points(puzzle.best)
   5 * best >= field.ground.size
     and 2 * puzzle.best.herders.count(cell => field.grid.is_edge(cell)) <= puzzle.best.herders.size
-    and 3 * best <= 10 * points(puzzle.good) <= 6 * best
-    and 13 * best <= 20 * points(puzzle.better) <= 18 * best
+    and puzzle.good is some(good)
+    and 3 * best <= 10 * points(good) <= 6 * best
+    and puzzle.better is some(better)
+    and 13 * best <= 20 * points(better) <= 18 * best
 }
 
 pub spec fn has_enough_grass(field: Field) -> Bool {
@@ -64,7 +66,7 @@ pub fn make(recipe: Recipe, max_maps: Size = map_limit) -> Puzzle {
       and result.best.field.grid == Grid { width: recipe.width, height: recipe.height }
   }
 
-  claim if succeeds { has_fair_scores(result) }
+  claim if succeeds { has_one_answer(result) and has_fair_scores(result) }
   claim if succeeds {
     has_enough_grass(result.best.field) and has_no_pockets(result.best.field)
   }
@@ -93,7 +95,8 @@ fn develop(edit rng: Rng, take start: Field, herders: Herders) -> Puzzle? {
   }
 
   claim if result is some(puzzle) {
-    has_fair_scores(puzzle)
+    has_one_answer(puzzle)
+      and has_fair_scores(puzzle)
       and has_enough_grass(puzzle.best.field)
       and has_no_pockets(puzzle.best.field)
   }
@@ -122,7 +125,9 @@ fn is_mostly_grass(field: Field) -> Bool {
 // The best pen is roomy, it isn't found by just lining the edge, and the scores are well spread.
 fn is_worthwhile(puzzle: Puzzle) -> Bool {
   grid = puzzle.best.field.grid
-  (good, better, best) = (puzzle.good.score(), puzzle.better.score(), puzzle.best.score())
+  good = puzzle.good?.score() else return false
+  better = puzzle.better?.score() else return false
+  best = puzzle.best.score()
   on_edge = puzzle.best.herders.count(cell => grid.is_edge(cell))
   best * 5 >= grid.width * grid.height
     and on_edge * 2 <= puzzle.allowed

@@ -1,3 +1,4 @@
+import ./medals { awards_of }
 import ./model
 import ./sketch { sketch }
 
@@ -6,7 +7,7 @@ test "every size makes a puzzle whose pens hold, and score what it says" {
   puzzle = make(recipe)
   field = puzzle.best.field
   expect field.grid == Grid { width: recipe.width, height: recipe.height }
-  for pen in [puzzle.good, puzzle.better, puzzle.best] {
+  for pen in awards_of(puzzle).map(award => award.pen) {
     expect Set.of(pen.herders).size == pen.herders.size <= recipe.herders
     expect model.pasture(field, pen.herders)?.size == pen.score()
   }
@@ -42,7 +43,7 @@ test "a seed still makes the puzzle that it first did" {
     ~##....#..
     #~##.##...
     """)
-  expect [puzzle.good, puzzle.better, puzzle.best].map(pen => Int(pen.score())) == [14, 28, 32]
+  expect awards_of(puzzle).map(award => Int(award.pen.score())) == [14, 28, 32]
 }
 
 test "all 64 bits of a seed still count" {
@@ -58,7 +59,7 @@ test "all 64 bits of a seed still count" {
     ...#...~~~.##.~~
     ##.....~~~.....~
     """)
-  expect [puzzle.good, puzzle.better, puzzle.best].map(pen => Int(pen.score())) == [20, 32, 43]
+  expect awards_of(puzzle).map(award => Int(award.pen.score())) == [20, 32, 43]
 }
 
 test "with no herders, the herd can reach all the grass, and escapes" {
@@ -79,7 +80,7 @@ test "any seed's puzzle keeps to the limits in NOTES.md" (
   set_time_limit(120s)
   puzzle = make(Recipe { seed, width, height, herders })
   field = puzzle.best.field
-  pens = [puzzle.good, puzzle.better, puzzle.best]
+  pens = awards_of(puzzle).map(award => award.pen)
   [some(good), some(better), some(best)] =
     pens.map(pen => model.pasture(field, pen.herders)?.size) else panic("each pen holds")
 

@@ -12,12 +12,12 @@ pub table Medal | title: Str | color: Str | stars: Str {
 // A medal, and a pen that wins it.
 pub data Award { medal: Medal, pen: Pen }
 
-// From good to best.
+// The medals that the puzzle has, from good to best.
 pub fn awards_of(puzzle: Puzzle) -> List<Award> {
-  Medal.all.map(medal => Award { medal, pen: pen_for(puzzle, medal) })
+  Medal.all.filter_map(medal => Award { medal, pen: try pen_for(puzzle, medal) })
 }
 
-fn pen_for(puzzle: Puzzle, medal: Medal) -> Pen {
+fn pen_for(puzzle: Puzzle, medal: Medal) -> Pen? {
   match medal {
     :good => puzzle.good
     :better => puzzle.better

@@ -1,4 +1,4 @@
-// A map's three scores to beat, each with a pen that achieves it.
+// A map's scores to beat, each with a pen that achieves it.
 part proofs/puzzle
 
 import ./field { Cell, Field }
@@ -7,36 +7,47 @@ import ./search { find_pens }
 
 pub type Puzzle {
   pub readonly allowed: Size,
-  pub readonly good: Pen,
-  pub readonly better: Pen,
+  pub readonly good: Pen?,
+  pub readonly better: Pen?,
   pub readonly best: Pen,
 }
   // Each score is achieved on the same map, with no more than the allowed herders.
-  claim @good.field == @best.field and @better.field == @best.field
-  claim @good.herders.size <= @allowed and @better.herders.size <= @allowed
-  claim @best.herders.size == @allowed
-  claim points(@good) < points(@better) < points(@best)
-  // The lesser pens need each herder that they show.
-  claim needs_every_herder(@good) and needs_every_herder(@better)
-  // Nobody can beat the best score, or match it with a herder left over.
+  claim @best.herders.size <= @allowed
+  claim if @good is some(good) { is_lesser(good, @best, @allowed) }
+  claim if @better is some(better) { is_lesser(better, @best, @allowed) }
+  claim if @good is some(good) and @better is some(better) { points(good) < points(better) }
+  // Nobody can beat the best score, or match it with fewer herders than are shown.
   claim every rival: List<Cell> {
     if rival.size <= @allowed and is_answer(@best.field, rival) {
       score_of(@best.field, rival) <= points(@best)
     }
   }
   claim every rival: List<Cell> {
-    if rival.size < @allowed and is_answer(@best.field, rival) {
+    if rival.size < @best.herders.size and is_answer(@best.field, rival) {
       score_of(@best.field, rival) < points(@best)
     }
   }
-  // Just one placement gets the best score.
-  claim every rival: List<Cell> {
-    if rival.size <= @allowed
-        and is_answer(@best.field, rival)
-        and score_of(@best.field, rival) == points(@best) {
-      are_same_cells(rival, @best.herders)
+
+pub spec fn is_lesser(pen: Pen, best: Pen, allowed: Int) -> Bool {
+  pen.field == best.field
+    and pen.herders.size <= allowed
+    and points(pen) < points(best)
+    and needs_every_herder(pen)
+}
+
+// Just one placement gets the best score, and it takes every herder.
+pub spec fn has_one_answer(puzzle: Puzzle) -> Bool {
+  best = puzzle.best
+  best.herders.size == puzzle.allowed and every rival: List<Cell> {
+    if rival.size <= puzzle.allowed and ties_with(best, rival) {
+      are_same_cells(rival, best.herders)
     }
   }
+}
+
+pub spec fn ties_with(best: Pen, rival: [Cell]) -> Bool {
+  is_answer(best.field, rival) and score_of(best.field, rival) == points(best)
+}
 
 pub spec fn are_same_cells(a: [Cell], b: [Cell]) -> Bool {
   (every cell in a { b.has(cell) }) and every cell in b { a.has(cell) }
@@ -53,6 +64,9 @@ pub spec fn needs_every_herder(pen: Pen) -> Bool {
 // Returns none unless the map has one widest pen, which takes every herder, and two lesser scores.
 pub fn Puzzle.of(field: Field, allowed: Size) -> Puzzle? {
   claim if result is some(puzzle) { puzzle.best.field == field and puzzle.allowed == allowed }
+  claim if result is some(puzzle) {
+    has_one_answer(puzzle) and puzzle.good is not none and puzzle.better is not none
+  }
 
   pens = find_pens(field, allowed)
   best = try pens.max_by(pen => pen.score())

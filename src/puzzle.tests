@@ -1,3 +1,4 @@
+import ./medals { awards_of }
 import ./sketch { sketch }
 
 // Each herder more lets the herd into one more meadow.
@@ -13,7 +14,7 @@ fn meadows() -> Field {
 
 test "each score comes with its herders" {
   puzzle = Puzzle.of(meadows(), 3) else panic("it's a puzzle")
-  pens = [puzzle.good, puzzle.better, puzzle.best]
+  pens = awards_of(puzzle).map(award => award.pen)
   expect pens.map(pen => Int(pen.score())) == [3, 13, 19]
   expect pens.map(pen => pen.herders.sorted()) == [[26], [5, 30], [5, 9, 32]]
 }

@@ -5,10 +5,6 @@
 // it. But the best score takes every herder, so they share them all.
 part of puzzle
 
-spec fn ties_with(best: Pen, rival: [Cell]) -> Bool {
-  is_answer(best.field, rival) and score_of(best.field, rival) == points(best)
-}
-
 proof fn no_tie_is_missed(best: Pen, pens: [Pen]) {
   require every pen in pens {
     pen.field == best.field and (points(pen) < points(best) or pen.herders == best.herders)

@@ -3,13 +3,14 @@ part proofs/puzzle
 
 import ./field { Cell, Field }
 import ./pen { Pen, Walk, can_reach, covers, is_answer, is_walk_to, score_of }
-import ./search { find_pens }
+import ./search { are_different, herders_needed, find_pens, is_fewest }
 
 pub type Puzzle {
   pub readonly allowed: Size,
   pub readonly good: Pen?,
   pub readonly better: Pen?,
   pub readonly best: Pen,
+  pub readonly widest: List<Pen>,  // the best pen, and all that tie with it
 }
   // Each score is achieved on the same map, with no more than the allowed herders.
   claim @best.herders.size <= @allowed
@@ -27,6 +28,21 @@ pub type Puzzle {
       score_of(@best.field, rival) < points(@best)
     }
   }
+  // The count of ties is exact: each pen with the best score is listed once, and no other is.
+  claim are_different(@widest)
+  claim every pen in @widest {
+    pen.field == @best.field and pen.herders.size <= @allowed and points(pen) == points(@best)
+  }
+  claim every rival: List<Cell> {
+    if rival.size <= @allowed and ties_with(@best, rival) { is_listed(@best.field, rival, @widest) }
+  }
+
+// One of the pens has just the same cells as this answer's.
+pub spec fn is_listed(field: Field, answer: [Cell], pens: [Pen]) -> Bool {
+  any pen in pens {
+    covers(field, pen.herders, answer) and covers(field, answer, pen.herders)
+  }
+}
 
 pub spec fn is_lesser(pen: Pen, best: Pen, allowed: Int) -> Bool {
   pen.field == best.field
@@ -73,12 +89,85 @@ pub fn Puzzle.of(field: Field, allowed: Size) -> Puzzle? {
   top = best.score()
   if best.herders.size < allowed { return none }
   if pens.any(pen => pen.score() == top and pen.herders != best.herders) { return none }
+  widest: List<Pen> = [best]
   proof no_tie_is_missed(best, pens)
+  proof every_tie_is_listed(best, allowed, pens, widest)
 
   lesser = pens.filter(pen => pen.score() < top and not has_idle_herder(pen))
   better = try nearest(lesser, top * 3 / 4)
   good = try nearest(lesser.filter(pen => pen.score() < better.score()), top / 2)
-  Puzzle { allowed, good, better, best }
+  Puzzle { allowed, good, better, best, widest }
+}
+
+pub type Unplayable = shut_in | too_few_herders(Size)
+
+pub Unplayable is Shown {
+  fn text(self) -> LogLine {
+    match self {
+      :shut_in => "the herd is already shut in, with no herders"
+      :too_few_herders(fewest) => "it takes at least {fewest} herders to close a pen on this map"
+    }
+  }
+}
+
+// Makes a puzzle of any map that needs herders and can be closed, with the medals that it has.
+pub fn Puzzle.as_drawn(field: Field, allowed: Size) -> Puzzle {
+  require not field.grid.is_edge(field.herd)
+  claim if succeeds {
+    result.best.field == field and result.allowed == allowed and not is_answer(field, [])
+  }
+
+  claim if succeeds and result.good is some(good) {
+    3 * points(result.best) <= 10 * points(good) <= 6 * points(result.best)
+  }
+
+  claim if succeeds and result.better is some(better) {
+    13 * points(result.best) <= 20 * points(better) <= 18 * points(result.best)
+  }
+
+  // A map is only refused for a true reason.
+  claim if fails :shut_in { is_answer(field, []) }
+  claim if fails :too_few_herders(count) { count > allowed and is_fewest(field, count) }
+
+  fewest = herders_needed(field)
+  if fewest == 0 { fail Unplayable.shut_in }
+  if fewest > allowed { fail Unplayable.too_few_herders(fewest) }
+
+  pens = find_pens(field, allowed)
+  top = pens.max_by(pen => pen.score())?.score() else panic("the fewest herders close a pen")
+  widest = pens.filter(pen => pen.score() == top)
+  best = break_tie(widest)
+  proof every_tie_is_listed(best, allowed, pens, widest)
+
+  good = lesser_pen(best, allowed, pens, Share { least: 30, ideal: 50, most: 60 })
+  better = lesser_pen(best, allowed, pens, Share { least: 65, ideal: 75, most: 90 })
+  Puzzle { allowed, good, better, best, widest }
+}
+
+// Returns the pen that takes the fewest herders, and of those, the first in reading order.
+fn break_tie(pens: [Pen]) -> Pen {
+  require pens.size > 0
+  claim pens.has(result) and every pen in pens { result.herders.size <= pen.herders.size }
+
+  pens.min_by(pen => (pen.herders.size, pen.herders.sorted())) else panic("there's a pen")
+}
+
+// In percent of the best score.
+data Share { least: Size, ideal: Size, most: Size } where most < 100
+
+// This chooses among the search's pens as `Puzzle.of` does, so that a seed's map keeps its medals.
+fn lesser_pen(best: Pen, allowed: Size, pens: [Pen], share: Share) -> Pen? {
+  proved require every pen in pens { pen.field == best.field and pen.herders.size <= allowed }
+  claim if result is some(pen) {
+    is_lesser(pen, best, allowed)
+      and share.least * points(best) <= 100 * points(pen) <= share.most * points(best)
+  }
+
+  top = best.score()
+  proof the_herd_scores(best)
+  (low, high) = ((share.least * top).ceil_div(100), share.most * top / 100)
+  fitting = pens.filter(pen => low <= pen.score() <= high and not has_idle_herder(pen))
+  nearest(fitting, share.ideal * top / 100)
 }
 
 // A pen that would hold without one of its herders looks like a mistake in the key.

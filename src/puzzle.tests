@@ -1,5 +1,6 @@
 import ./medals { awards_of }
-import ./sketch { sketch }
+import ./model
+import ./sketch { scatter, sketch }
 
 // Each herder more lets the herd into one more meadow.
 fn meadows() -> Field {
@@ -42,4 +43,48 @@ test "a map with two widest pens is no puzzle" {
   expect scores[0] == scores[1]
   expect Puzzle.of(sketch(tied), 4) is none
   expect Puzzle.of(sketch(tied.replace("#...#####...#", "##..#####...#")), 4) is not none
+}
+
+test "a map as drawn may leave herders over" {
+  puzzle = Puzzle.as_drawn(meadows(), 8)
+  expect puzzle.allowed == 8 and puzzle.best.herders.sorted() == [5, 9, 32]
+  expect puzzle.widest == [puzzle.best]
+}
+
+test "a map that needs no herders, or too many, is refused" {
+  expect Puzzle.as_drawn(sketch(".#.\n~H#\n.~."), 3) fails :shut_in
+  expect Puzzle.as_drawn(sketch("...\n.H.\n..."), 3) fails :too_few_herders(4)
+}
+
+test "a tie goes to the pen with fewer herders, before reading order counts" {
+  field = sketch("""
+    ###.###
+    .......
+    ###H###
+    .......
+    #######
+    """)
+  puzzle = Puzzle.as_drawn(field, 4)
+  expect puzzle.widest.map(pen => pen.herders.sorted()).sorted() == [[3, 7, 13, 24], [10, 21, 27]]
+  expect puzzle.best.herders.sorted() == [10, 21, 27]
+}
+
+test "the ties, and the one that's shown, are those that trying every placement finds" {
+  set_time_limit(120s)
+  var maps_with_ties = 0
+  for seed in 0..1000 {
+    field = scatter(u64(seed), 7, 6)
+    puzzle = Puzzle.as_drawn(field, 3) catch _ { continue }
+    winners = model.all_answers(field, 3)
+      .filter(answer => answer.score >= puzzle.best.score())
+      .map(answer => answer.herders)
+    pastures = Set.of(winners.filter_map(herders => model.pasture(field, herders)))
+    expect puzzle.widest.size == pastures.size
+
+    // The model lists its answers in reading order.
+    expect winners.min_by(herders => herders.size) == puzzle.best.herders.sorted()
+    if pastures.size > 1 { maps_with_ties += 1 }
+  }
+
+  expect maps_with_ties >= 10
 }

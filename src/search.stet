@@ -22,11 +22,41 @@ pub spec fn is_matched(field: Field, rival: [Cell], pens: [Pen]) -> Bool {
   }
 }
 
+// No two of the pens have the same cells.
+pub spec fn are_different(pens: [Pen]) -> Bool {
+  every j in 0..pens.size {
+    every i in 0..j { pens[i].inside != pens[j].inside }
+  }
+}
+
+pub spec fn is_fewest(field: Field, count: Int) -> Bool {
+  (any answer: List<Cell> { is_answer(field, answer) and answer.size == count })
+    and every answer: List<Cell> {
+      if is_answer(field, answer) { answer.size >= count }
+    }
+}
+
+// Returns the fewest herders that can close a pen.
+pub fn herders_needed(field: Field) -> Size {
+  require not field.grid.is_edge(field.herd)
+  claim is_fewest(field, result)
+
+  inside = List.filled_by(field.ground.size, cell => cell == field.herd)
+  proof every_answer_fits_at_first(field, inside)
+  proof the_herd_alone_is_a_core(field, inside)
+  routes = escape_routes(field, inside, [])
+  proof each_route_takes_a_herder(field, inside, [], routes)
+  gaps = routes.map(route => route.gap)
+  prove is_answer(field, gaps)
+  gaps.size
+}
+
 // Returns the pen at the end of each branch. Among them is the widest for each number of herders,
 // up to `allowed`.
 pub fn find_pens(field: Field, allowed: Size) -> List<Pen> {
   claim never panics except ["deep recursion"]
   claim every pen in result { pen.field == field and pen.herders.size <= allowed }
+  claim are_different(result)
   claim every rival: List<Cell> {
     if rival.size <= allowed and is_answer(field, rival) { is_matched(field, rival, result) }
   }
@@ -41,7 +71,9 @@ pub fn find_pens(field: Field, allowed: Size) -> List<Pen> {
 // Searches the answers that have these herders, and keep these cells inside.
 fn explore(field: Field, inside: [Bool], herders: [Cell], allowed: Size) -> List<Pen> {
   proved require is_core(field, inside, herders), is_distinct(herders)
+  claim every pen in result { is_in_branch(pen, inside, herders) }
   claim every pen in result { pen.field == field and pen.herders.size <= allowed }
+  claim are_different(result)
   claim every rival: List<Cell> {
     if rival.size <= allowed and fits(field, inside, herders, rival) {
       is_matched(field, rival, result)

@@ -23,10 +23,11 @@ fn with_line(line: Int, text: Str) -> Text {
   complaint(lines)
 }
 
-test "a seed's text reads back as its map and its herders" {
+test "a seed's text reads back as its map and its herders, which make the same puzzle" {
   recipe = Recipe { seed: 2, width: each(8, 16), height: each(8, 16), herders: each(3, 8) }
   puzzle = maker.make(recipe)
   expect parse(write(puzzle)) == OwnMap { field: puzzle.best.field, herders: recipe.herders }
+  expect Puzzle.as_drawn(puzzle.best.field, recipe.herders) == puzzle
 }
 
 test "blank lines, medals, spaces at the end and Windows line ends are ignored" {

@@ -67,3 +67,33 @@ proof fn shared_herders_are_enough(field: Field, a: [Cell], b: [Cell], both: [Ce
     }
   }
 }
+
+// A tie has its pasture inside one of the search's pens, which has no cell to spare.
+proof fn every_tie_is_listed(best: Pen, allowed: Size, pens: [Pen], widest: [Pen]) {
+  require every pen in pens {
+    pen.field == best.field
+      and points(pen) <= points(best)
+      and (points(pen) < points(best) or any wide in widest { wide.herders == pen.herders })
+  }
+
+  require every rival: List<Cell> {
+    if rival.size <= allowed and is_answer(best.field, rival) {
+      search.is_matched(best.field, rival, pens)
+    }
+  }
+
+  claim every rival: List<Cell> {
+    if rival.size <= allowed and ties_with(best, rival) { is_listed(best.field, rival, widest) }
+  } by {
+    prove every pen in pens {
+      if covers(best.field, pen.herders, rival) { covers(best.field, rival, pen.herders) }
+    }
+  }
+}
+
+proof fn the_herd_scores(best: Pen) {
+  claim points(best) > 0
+
+  prove is_walk_to(best.field, best.herders, Walk { cells: [best.field.herd] }, best.field.herd)
+  prove can_reach(best.field, best.herders, best.field.herd)
+}

@@ -45,6 +45,13 @@ spec fn is_plan_for(field: Field, rival: [Cell], marks: [Mark]) -> Bool {
   }
 }
 
+// A gap is inside the pens of one branch and not the other's, which is why no pen comes twice.
+spec fn is_in_branch(found: Pen, inside: [Bool], herders: [Cell]) -> Bool {
+  found.inside.size == inside.size and every cell in 0..inside.size {
+    if found.inside[cell] { not herders.has(cell) } else { not inside[cell] }
+  }
+}
+
 // This branch has a plan for the rival.
 spec fn fits(field: Field, inside: [Bool], herders: [Cell], rival: [Cell]) -> Bool {
   opaque

@@ -3,7 +3,7 @@
 // Cells are numbered from 0, in reading order.
 pub type Cell = Int
 pub type Ground = grass | rock | water
-pub type Direction = up | right | down | left
+pub type Direction = up | right | down | left  // in clockwise order
 
 pub data Grid { width: Size, height: Size } where width > 0 and height > 0
 
@@ -63,6 +63,18 @@ pub fn Grid.neighbors(self, cell: Cell) -> List<Cell> {
   }
 
   Direction.all.filter_map(direction => @step(cell, direction))
+}
+
+// Returns the cell, and those that share a side or a corner with it.
+pub fn Grid.block_around(self, cell: Cell) -> List<Cell> {
+  var cells = List<Cell>()
+  for row in max(@row(cell) - 1, 0)..min(@row(cell) + 2, @height) {
+    for column in max(@column(cell) - 1, 0)..min(@column(cell) + 2, @width) {
+      cells.push(row * @width + column)
+    }
+  }
+
+  cells
 }
 
 pub fn Field.is_grass(self, cell: Cell) -> Bool { @ground.get(cell) == :grass }

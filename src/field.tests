@@ -11,6 +11,12 @@ test "steps go across or down, and never wrap around" {
   expect small.neighbors(8) == [4, 9]
 }
 
+test "a block has its corners too, and never wraps around" {
+  expect small.block_around(5) == [0, 1, 2, 4, 5, 6, 8, 9, 10]
+  expect small.block_around(3) == [2, 3, 6, 7]
+  expect small.block_around(8) == [4, 5, 8, 9]
+}
+
 test "the edge is the outer ring" {
   cell = each(0..12)
   expect small.is_edge(cell) == (cell != 5 and cell != 6)

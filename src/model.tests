@@ -39,3 +39,45 @@ pub fn all_answers(field: Field, allowed: Int, placed: [Cell] = []) -> List<Answ
 
   answers
 }
+
+// Returns the score of each pen that needs all its herders. Unlike `all_answers`, it can cope with
+// 8 of them. Each cell beside the pasture either joins it or gets a herder.
+pub fn lean_scores(field: Field, allowed: Int, inside: [Cell], herders: [Cell] = []) -> Set<Int> {
+  // A herder who's cut off from the edge will never be needed.
+  outside = reached_from_edge(field, inside + herders)
+  if herders.size > allowed or herders.any(cell => not outside[cell]) { return Set() }
+
+  next = inside
+      .flat_map(cell => grass_beside(field, cell))
+      .last_where(cell => not inside.has(cell) and not herders.has(cell))
+    else return Set.of([Int(inside.size)])
+  blocked = lean_scores(field, allowed, inside, herders + [next])
+  if is_on_edge(field, next) { return blocked }
+  blocked.union(lean_scores(field, allowed, inside + [next], herders))
+}
+
+// A walk in from the edge reaches these cells, but goes no further.
+fn reached_from_edge(field: Field, ends: [Cell]) -> List<Bool> {
+  var reached = List.filled(field.ground.size, false)
+  var waiting = List
+    .filled_by(reached.size, cell => Int(cell))
+    .filter(cell => field.ground[cell] == :grass and is_on_edge(field, cell))
+  while waiting.pop() is some(cell) {
+    if not reached[cell] and not ends.has(cell) { waiting.append(grass_beside(field, cell)) }
+    reached[cell] = true
+  }
+
+  reached
+}
+
+fn is_on_edge(field: Field, cell: Cell) -> Bool {
+  (width, height) = (field.grid.width, field.grid.height)
+  not (0 < cell % width < width - 1 and 0 < cell / width < height - 1)
+}
+
+// A step off one side lands on the other. Both are on the edge, so that does no harm.
+fn grass_beside(field: Field, cell: Cell) -> List<Cell> {
+  [cell - field.grid.width, cell + field.grid.width, cell - 1, cell + 1].filter(
+    next => field.ground.get(next) == :grass
+  )
+}

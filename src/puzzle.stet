@@ -1,9 +1,10 @@
 // A map's scores to beat, each with a pen that achieves it.
 part proofs/puzzle
 
+import ./fences { Wanted }
 import ./field { Cell, Field }
 import ./pen { Pen, Walk, can_reach, covers, is_answer, is_walk_to, score_of }
-import ./search { are_different, herders_needed, find_pens, is_fewest }
+import ./search { are_different, find_pens, is_fewest, routes_from_herd }
 
 pub type Puzzle {
   pub readonly allowed: Size,
@@ -112,7 +113,7 @@ pub Unplayable is Shown {
 
 // Makes a puzzle of any map that needs herders and can be closed, with the medals that it has.
 pub fn Puzzle.as_drawn(field: Field, allowed: Size) -> Puzzle {
-  require not field.grid.is_edge(field.herd)
+  require field.ground.size <= 16 * 16, not field.grid.is_edge(field.herd)
   claim if succeeds {
     result.best.field == field and result.allowed == allowed and not is_answer(field, [])
   }
@@ -129,7 +130,7 @@ pub fn Puzzle.as_drawn(field: Field, allowed: Size) -> Puzzle {
   claim if fails :shut_in { is_answer(field, []) }
   claim if fails :too_few_herders(count) { count > allowed and is_fewest(field, count) }
 
-  fewest = herders_needed(field)
+  fewest = routes_from_herd(field).size
   if fewest == 0 { fail Unplayable.shut_in }
   if fewest > allowed { fail Unplayable.too_few_herders(fewest) }
 
@@ -155,7 +156,7 @@ fn break_tie(pens: [Pen]) -> Pen {
 // In percent of the best score.
 data Share { least: Size, ideal: Size, most: Size } where most < 100
 
-// This chooses among the search's pens as `Puzzle.of` does, so that a seed's map keeps its medals.
+// The search's pens come first, chosen as in `Puzzle.of`, so that a seed's map keeps its medals.
 fn lesser_pen(best: Pen, allowed: Size, pens: [Pen], share: Share) -> Pen? {
   proved require every pen in pens { pen.field == best.field and pen.herders.size <= allowed }
   claim if result is some(pen) {
@@ -168,10 +169,11 @@ fn lesser_pen(best: Pen, allowed: Size, pens: [Pen], share: Share) -> Pen? {
   (low, high) = ((share.least * top).ceil_div(100), share.most * top / 100)
   fitting = pens.filter(pen => low <= pen.score() <= high and not has_idle_herder(pen))
   nearest(fitting, share.ideal * top / 100)
+    else fences.find_pen(Wanted { field: best.field, allowed, low, high })
 }
 
 // A pen that would hold without one of its herders looks like a mistake in the key.
-fn has_idle_herder(pen: Pen) -> Bool {
+pub fn has_idle_herder(pen: Pen) -> Bool {
   claim result == not needs_every_herder(pen)
 
   pen.herders.any(

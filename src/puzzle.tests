@@ -1,3 +1,4 @@
+import ./maker
 import ./medals { awards_of }
 import ./model
 import ./sketch { scatter, sketch }
@@ -87,4 +88,15 @@ test "the ties, and the one that's shown, are those that trying every placement 
   }
 
   expect maps_with_ties >= 10
+}
+
+test "a medal is left out only when no pen could have it" (seed: u64, allowed: maker.Herders) {
+  set_time_limit(120s)
+  field = scatter(seed, 8, 7)
+  puzzle = Puzzle.as_drawn(field, allowed) catch _ { return }
+  scores = model.lean_scores(field, allowed, [field.herd]).keys()
+  best = puzzle.best.score()
+  expect scores.max() == best
+  expect (puzzle.good is not none) == scores.any(score => 3 * best <= 10 * score <= 6 * best)
+  expect (puzzle.better is not none) == scores.any(score => 13 * best <= 20 * score <= 18 * best)
 }

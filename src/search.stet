@@ -36,19 +36,18 @@ pub spec fn is_fewest(field: Field, count: Int) -> Bool {
     }
 }
 
-// Returns the fewest herders that can close a pen.
-pub fn herders_needed(field: Field) -> Size {
+// Returns as many routes as the fewest herders that can close a pen.
+pub fn routes_from_herd(field: Field) -> List<Route> {
   require not field.grid.is_edge(field.herd)
-  claim is_fewest(field, result)
+  claim is_fewest(field, result.size)
 
   inside = List.filled_by(field.ground.size, cell => cell == field.herd)
   proof every_answer_fits_at_first(field, inside)
   proof the_herd_alone_is_a_core(field, inside)
   routes = escape_routes(field, inside, [])
   proof each_route_takes_a_herder(field, inside, [], routes)
-  gaps = routes.map(route => route.gap)
-  prove is_answer(field, gaps)
-  gaps.size
+  prove is_answer(field, routes.map(route => route.gap))
+  routes
 }
 
 // Returns the pen at the end of each branch. Among them is the widest for each number of herders,

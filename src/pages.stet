@@ -1,15 +1,22 @@
 // Lays out the puzzle and its key, each as an A4 page of SVG.
 import markup
 import ./field { Grid }
-import ./medals { Award, awards_of, herder_names }
+import ./medals { Award, Medal, awards_of, herder_names }
 import ./pen { Pen }
 import ./picture { cell_size }
 import ./puzzle { Puzzle }
 
+const badge_spacing = 175
+
 pub fn puzzle_page(puzzle: Puzzle, footer: Str) -> Html {
   field = puzzle.best.field
   map: Html = "{picture.draw_field(field)}{picture.draw_labels(field.grid)}"
-  medals = awards_of(puzzle).map(award => badge(award, 110 + 175 * Int(award.medal), 1072))
+  awards = awards_of(puzzle)
+
+  // With fewer medals, their row closes up from both ends.
+  inset = badge_spacing * (Medal.all.size - awards.size) / 2
+  medals =
+    List.filled_by(awards.size, at => badge(awards[at], 110 + inset + badge_spacing * at, 1072))
   body: Html = """
     <g font-size="18" text-anchor="middle">
     <text x="420" y="122">The bison walk across, up or down, never diagonally, and never over rocks or water.</text>
@@ -20,31 +27,71 @@ pub fn puzzle_page(puzzle: Puzzle, footer: Str) -> Html {
     {fitted(map, field.grid, Frame { middle: 420, top: 272, side: 660 })}
     {team(puzzle.allowed)}
     {medals}
-    <text x="686" y="1079" font-size="20" font-weight="bold" text-anchor="end">You</text>
-    <circle cx="732" cy="1072" r="34" fill="none" stroke="#35502a" stroke-width="2" stroke-dasharray="6 5"/>
+    <text x="{686 - inset}" y="1079" font-size="20" font-weight="bold" text-anchor="end">You</text>
+    <circle cx="{732 - inset}" cy="1072" r="34" fill="none" stroke="#35502a" stroke-width="2" stroke-dasharray="6 5"/>
     """
   page("Close the Widest Pen", body, footer)
 }
 
 pub fn key_page(puzzle: Puzzle, footer: Str) -> Html {
-  best = puzzle.best
-  grid = best.field.grid
-  awards = awards_of(puzzle)
-  map: Html = "{picture.draw_pen(best)}{picture.draw_count(best)}{picture.draw_labels(grid)}"
-  body: Html = """
-    <text x="420" y="120" font-size="18" text-anchor="middle">No pen with {puzzle.allowed} herders holds more than these {best.score()} squares. The bison stand on number 1.</text>
-    {fitted(map, grid, Frame { middle: 350, top: 176, side: 550 })}
-    {badge(Award { medal: :best, pen: best }, 684, 451)}
-    {positions(best, 350, 756)}
-    {lesser_answer(awards[0], 240)}
-    {lesser_answer(awards[1], 600)}
+  best = Award { medal: :best, pen: puzzle.best }
+  lesser = awards_of(puzzle).filter(award => award.medal != :best)
+  answer = if lesser.is_empty() { lone_answer(best) } else { top_answer(best) }
+  others = List.filled_by(
+    lesser.size,
+    at => lesser_answer(lesser[at], 420 + 180 * (2 * at + 1 - lesser.size)),
+  )
+  page("The Widest Pen: Key", "{verdict(puzzle)}\n{answer}{others}", footer)
+}
+
+fn verdict(puzzle: Puzzle) -> Html {
+  (score, ties) = (puzzle.best.score(), puzzle.widest.size)
+  ending: Text = if score == 1 {
+    "the 1 square that the bison stand on."
+  } else {
+    "these {score} squares. The bison stand on number 1."
+  }
+
+  limit = "No pen with {puzzle.allowed} herders holds more than {ending}"
+  if ties == 1 { return sentence(limit, 120) }
+
+  tie = "{ties} pens get this score, and this is one of them."
+  "{sentence(limit, 112)}\n{sentence(tie, 134)}"
+}
+
+fn sentence(words: Str, y: Int) -> Html {
+  """
+    <text x="420" y="{y}" font-size="18" text-anchor="middle">{words}</text>
     """
-  page("The Widest Pen: Key", body, footer)
+}
+
+fn top_answer(best: Award) -> Html {
+  """
+    {counted_map(best.pen, Frame { middle: 350, top: 176, side: 550 })}
+    {badge(best, 684, 451)}
+    {positions(best.pen, 350, 756)}
+    """
+}
+
+// With no lesser pens below it, the best one fills the page.
+fn lone_answer(best: Award) -> Html {
+  """
+    {counted_map(best.pen, Frame { middle: 420, top: 240, side: 680 })}
+    {badge(best, 385, 1050)}
+    {positions(best.pen, 420, 960)}
+    """
+}
+
+fn counted_map(pen: Pen, frame: Frame) -> Html {
+  grid = pen.field.grid
+  map: Html = "{picture.draw_pen(pen)}{picture.draw_count(pen)}{picture.draw_labels(grid)}"
+  fitted(map, grid, frame)
 }
 
 fn lesser_answer(award: Award, middle: Int) -> Html {
   pen = award.pen
   """
+
     {fitted(picture.draw_pen(pen), pen.field.grid, Frame { middle, top: 864, side: 230 })}
     {badge(award, middle - 35, 818)}
     {positions(pen, middle, 1118)}

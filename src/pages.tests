@@ -1,6 +1,7 @@
 import ./maker { Recipe, make }
 import ./model
 import ./reader { field_in, herders_in, name_in, numbered_in, shaded_in, texts_in }
+import ./sketch { sketch }
 
 fn printed_score(svg: Str, medal: Str) -> Int {
   rest = svg.cut_text("class=\"{medal}\">").1 else panic("the page has that medal")
@@ -88,4 +89,49 @@ test "the puzzle states the rules, labels its map and names its scores, and says
   ]
   expect texts[5..].join(" ")
     == "A B C D E F G H 1 2 3 4 5 6 7 8 8 Good ★ 13 Better ★★ 15 Best ★★★ You Footer"
+}
+
+test "a page shows just the medals that its puzzle has, with no gap for the others" {
+  (rows, names, badges, frames) = each(
+    ("#####\n#H.##\n##...\n#####", "good better best", "110 285 460", "350 240 600"),
+    ("####\n#H..\n####", "good best", "197 372", "350 420"),
+    ("#####\n#.H..\n#####", "better best", "197 372", "350 420"),
+    ("#####\n#..H.\n#####", "best", "285", "420"),
+  )
+  field = sketch(rows)
+  puzzle = Puzzle.as_drawn(field, 3)
+  (question, key) = (puzzle_page(puzzle, "").text(), key_page(puzzle, "").text())
+  expect offsets(question, `<g transform="translate(`) == badges
+  expect offsets(key, `<g class="map" transform="translate(`) == frames
+  expect question.contains("up to 3 herders") and question.count("'#herder'") == 3
+
+  maps = key.split_text(`<g class="map"`).list()
+  for medal in Medal.all {
+    expect question.contains(">{medal.title}<") == names.contains(medal.name)
+    expect key.contains(">{medal.title}<") == names.contains(medal.name)
+    map = maps.first_where(map => map.contains(">{medal.title}<")) else continue
+    shaded = shaded_in(map, field.grid)
+    expect field_in(map, field.grid) == field
+    expect model.pasture(field, herders_in(map, field.grid)) == shaded
+    expect printed_score(question, medal.name) == printed_score(map, medal.name) == shaded.size
+  }
+}
+
+// Returns how far across the page each group with this opening is.
+fn offsets(svg: Str, opening: Str) -> Text {
+  svg.split_text(opening).list()[1..].map(rest => rest.cut(' ').0).join(" ")
+}
+
+test "the key says how many pens tie" {
+  puzzle = Puzzle.as_drawn(sketch(".....\n.....\n..H..\n.....\n....."), 6)
+  expect texts_in(key_page(puzzle, "").text())[1..3] == [
+    "No pen with 6 herders holds more than these 2 squares. The bison stand on number 1.",
+    "4 pens get this score, and this is one of them.",
+  ]
+}
+
+test "the key's words fit a pen of one square" {
+  puzzle = Puzzle.as_drawn(sketch("...\n.H.\n..."), 5)
+  expect texts_in(key_page(puzzle, "").text())[1..3]
+    == ["No pen with 5 herders holds more than the 1 square that the bison stand on.", "A"]
 }

@@ -1,21 +1,24 @@
 // widest-pen [--seed N] [--width N] [--height N] [--herders N] [--text] [--out FILE] [--key FILE]
+// widest-pen --map FILE [--herders N] [--text] [--out FILE] [--key FILE]
 import cli
 import io
 import ./maker { Herders, Recipe, Side }
 import ./pages
+import ./puzzle { Puzzle }
 import ./text_form
 
 const program = "widest-pen"
 
 // Makes an enclosure puzzle with scores to beat, as a page of SVG.
 data Options {
-  seed: u64?,  // which puzzle to make, or else a random one
-  width: Side = 10,  // columns in the map
-  height: Side = 10,  // rows in the map
-  herders: Herders = 5,  // how many herders the reader may place
-  text: Bool,  // give the map and its answers as plain text, in place of the puzzle's page
-  out: cli.File?,  // save the puzzle here instead of printing it
-  key: cli.File?,  // also save the answer key here
+  seed: u64?,         // which puzzle to make, or else a random one
+  width: Side?,       // columns in the map, or else 10
+  height: Side?,      // rows in the map, or else 10
+  map: cli.File?,     // use this map, in the form that --text gives, instead of a seed's
+  herders: Herders?,  // how many herders the reader may place, or else the map's number, or 5
+  text: Bool,         // give the map and its answers as text, instead of the puzzle's page
+  out: cli.File?,     // save the puzzle here instead of printing it
+  key: cli.File?,     // also save the answer key here
 }
 
 Options is cli.Cli { out as "-o --out", key as "-k --key" }
@@ -23,13 +26,58 @@ Options is cli.Cli { out as "-o --out", key as "-k --key" }
 // A random seed is kept short, since people copy it from the page.
 const random_seeds = 1_000_000
 
-fn recipe_of(options: Options) -> Recipe {
-  seed = options.seed else u64(Random.below(random_seeds))
-  Recipe { seed, width: options.width, height: options.height, herders: options.herders }
+const default_side = 10
+const default_herders = 5
+
+// Returns the puzzle, and what its footer calls it.
+fn from_seed(options: Options, max_maps: Size) -> (Puzzle, Text) {
+  recipe = Recipe {
+    seed: options.seed else u64(Random.below(random_seeds)),
+    width: options.width else default_side,
+    height: options.height else default_side,
+    herders: options.herders else default_herders,
+  }
+
+  (maker.make(recipe, max_maps), "Seed {recipe.seed}")
 }
 
-fn footer_of(recipe: Recipe) -> Text {
-  "Seed {recipe.seed} · width {recipe.width} · height {recipe.height} · {recipe.herders} herders"
+fn from_map(file: cli.File, herders: Herders?) -> (Puzzle, Text) {
+  own = text_form.parse(io.read(file.path()))
+  (Puzzle.as_drawn(own.field, herders else own.herders else default_herders), "Map {name_of(file)}")
+}
+
+// Leaves out the folders, and replaces any character that would break a page's XML.
+fn name_of(file: cli.File) -> Text {
+  var name = ""
+  for char in (file.text().cut_last('/').1 else file.text()).chars {
+    is_unfit = char.is_unsafe_to_print() or char is '\u{fffe}' | '\u{ffff}'
+    name.push_char(if is_unfit { '\u{fffd}' } else { char })
+  }
+
+  name
+}
+
+fn footer_of(puzzle: Puzzle, source: Str) -> Text {
+  grid = puzzle.best.field.grid
+  "{source} · width {grid.width} · height {grid.height} · {puzzle.allowed} herders"
+}
+
+fn has_map_and_recipe(options: Options) -> Bool {
+  options.map is not none
+    and (options.seed is not none or options.width is not none or options.height is not none)
+}
+
+fn would_change_map(options: Options) -> Bool {
+  map = options.map?.path() else return false
+  if options.key is some(key) and io.is_same_file(key.path(), map) { return true }
+  out = options.out?.path() else return io.is_same_file("/dev/stdout", map)
+  io.is_same_file(out, map)
+}
+
+// After `2>> FILE`, even a refusal would be added to the map.
+fn would_log_to_map(options: Options) -> Bool {
+  map = options.map?.path() else return false
+  io.stat(map)?.kind == :file and io.is_same_file("/dev/stderr", map)
 }
 
 fn would_share_file(options: Options) -> Bool {
@@ -43,16 +91,33 @@ fn would_share_file(options: Options) -> Bool {
 
 fn write_page(file: cli.File?, page: Str) { io.save_or_print(file?.path(), add => add(page)) }
 
-fn refuse_same_file() -> u8 {
-  cli.report(cli.invalid(program, "the puzzle and its key can't go to the same file"))
-}
+fn refuse(reason: LogLine) -> u8 { cli.report(cli.invalid(program, reason)) }
+
+fn refuse_same_file() -> u8 { refuse("the puzzle and its key can't go to the same file") }
 
 fn run(options: Options, max_maps: Size) -> u8 {
+  // No page is saved or printed until the outputs have been found to lead away from the map.
+  claim before write_page(_, _) { would_change_map(options) returned false }
+  claim never uses files except [files.read, write_page]
+  claim never uses Stdout except [write_page, cli.report]
+
+  if would_log_to_map(options) { return 2 }
+  if has_map_and_recipe(options) {
+    return refuse("--map can't be used with --seed, --width or --height")
+  }
+
+  if would_change_map(options) {
+    return refuse("no output can go to the same file as the map")
+  }
+
   if would_share_file(options) { return refuse_same_file() }
 
-  recipe = recipe_of(options)
-  puzzle = maker.make(recipe, max_maps)
-  footer = footer_of(recipe)
+  (puzzle, source) = match options.map {
+    some(file) => from_map(file, options.herders)
+    none => from_seed(options, max_maps)
+  }
+
+  footer = footer_of(puzzle, source)
 
   // The key goes first, so that no puzzle is put out when its key couldn't be saved.
   if options.key is some(key) { write_page(key, pages.key_page(puzzle, footer).text()) }

@@ -13,8 +13,11 @@ pub fn write(puzzle: Puzzle) -> Text {
   }
 
   text.add("herders {puzzle.allowed}\n")
+  ties = puzzle.widest.size
   for award in awards_of(puzzle) {
-    text.add("{award.medal.name} {award.pen.score()}: {herder_names(award.pen)}\n")
+    text.add("{award.medal.name} {award.pen.score()}: {herder_names(award.pen)}")
+    if award.medal == :best and ties > 1 { text.add(" (one of {ties})") }
+    text.push('\n')
   }
 
   text

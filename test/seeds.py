@@ -9,6 +9,7 @@ import itertools
 import os
 import subprocess
 from concurrent.futures import ThreadPoolExecutor
+from pathlib import Path
 from xml.etree import ElementTree
 
 DIGEST_BY_HERDERS = {
@@ -20,7 +21,10 @@ DIGEST_BY_HERDERS = {
     8: "022a3f823280cabb",
 }
 
-# A rock's shape and the tufts of grass are only decoration, and are free to change.
+# Both pages of all those puzzles, byte for byte, as they were before --map was added.
+PAGES_DIGEST = "7e9fcc3a1ed2ed06"
+
+# This leaves out the decoration, so a failure tells whether the puzzles changed or just their looks.
 PIECES = ("#rock", "#ripple", "#herd", "#herder")
 
 
@@ -34,19 +38,24 @@ def pieces_in(key):
         yield sorted(sprite for sprite in sprites if sprite[0] in PIECES)
 
 
-def digest_for(herders):
-    digest = hashlib.sha256()
+def digests_for(herders):
+    digest, pages = hashlib.sha256(), hashlib.sha256()
     key = f"key-{herders}.svg"
     for width, height in itertools.product(range(8, 17), repeat=2):
         seed = f"{herders}{width:02}{height:02}"
         options = f"--seed {seed} --width {width} --height {height} --herders {herders} --key {key}"
-        subprocess.check_output([os.environ["PROGRAM"], *options.split()], timeout=60)
+        puzzle = subprocess.check_output([os.environ["PROGRAM"], *options.split()], timeout=60)
+        pages.update(puzzle + Path(key).read_bytes())
         digest.update(repr(list(pieces_in(ElementTree.parse(key)))).encode())
 
-    return digest.hexdigest()[:16]
+    return digest.hexdigest()[:16], pages.digest()
 
 
 with ThreadPoolExecutor() as pool:
-    found = dict(zip(DIGEST_BY_HERDERS, pool.map(digest_for, DIGEST_BY_HERDERS)))
+    puzzles, pages = zip(*pool.map(digests_for, DIGEST_BY_HERDERS))
 
+found = dict(zip(DIGEST_BY_HERDERS, puzzles))
 assert found == DIGEST_BY_HERDERS, f"some puzzles have changed: {found}"
+
+found = hashlib.sha256(b"".join(pages)).hexdigest()[:16]
+assert found == PAGES_DIGEST, f"some pages have changed: {found}"

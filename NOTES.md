@@ -1,7 +1,8 @@
 # Notes
 
 ## Open questions about the spec
-None.
+- **May a map's file begin with a byte order mark?** Some Windows editors add one. Taken as no, since it isn't among the things that are ignored. The message says to save the file without it.
+- **Is a message an output that mustn't reach the map's file?** Taken as yes, so if standard error leads there, the command exits with 2 and says nothing. But no map is known for `--help`, or when the options can't be read, so that text goes wherever the shell sends it.
 
 ## Rules that must always hold
 1. With the herders where the key or the text puts them, the herd has no route to the edge.
@@ -32,6 +33,9 @@ None.
 
 ### On an editor's own map
 - The map is used exactly as drawn, and is answered within 10 seconds.
+- Ignored lines may be anywhere, and count toward `line N`. A tab isn't a space, and `herders` takes just one space before its number. A bad `herders` line is refused even if `--herders` is given.
+- If the rows differ in length, the one at fault is the first that differs from most.
+- A footer shows each character of the file's name that can't be printed as U+FFFD.
 - The best pen may leave herders over. The puzzle still offers all that are allowed.
 - Pens tie if they're different sets of cells with the best score. The one that's shown takes the fewest herders, and of those, its herders come first in reading order.
 - A medal is left out only if the map has no pen for it. Otherwise its pen is the same on every run.

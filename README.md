@@ -14,34 +14,85 @@ The puzzle is an A4 page of SVG, with good, better and best scores to aim for. I
 |-|-|-|
 | `--seed N` | Which puzzle to make | a random one |
 | `--width N`, `--height N` | The map's size, from 8 to 16 | 10 |
-| `--herders N` | How many herders the reader may place, from 3 to 8 | 5 |
+| `--map FILE` | Your own map, in place of a seed and a size | a seed's map |
+| `--herders N` | How many herders the reader may place, from 3 to 8 | the map file's number, or 5 |
+| `--text` | Give the map and its answers as text, in place of the puzzle's page | a page |
 | `-o`, `--out FILE` | Where to save the puzzle | standard output |
 | `-k`, `--key FILE` | Where to save the key | no key |
 
-The foot of each page gives its seed and options, so you can make a puzzle's key later. The largest puzzles take up to about half a second. The exit code is 2 for a wrong option, and 1 if a page can't be written or a seed makes no puzzle. If the reader of standard output has gone, it's 141.
+The foot of each page gives its seed and options, so you can make a puzzle's key later. The largest puzzles take up to about half a second. The exit code is 2 for a wrong option, and 1 if a page can't be written, a map is refused or a seed makes no puzzle. If the reader of standard output has gone, it's 141.
+
+## Your own map
+
+To edit a seed's map, save it as text:
+
+    tmp/main --seed 7 --text --out paddock.txt
+
+In the file, `.` is grass, `#` a rock, `~` water and `H` the herd:
+
+    .#..##...#
+    ..........
+    ...~~.~~~~
+    ..#H~..~~~
+    ..#.~...~~
+    ..#.....~#
+    .#....#...
+    #.........
+    ~##....#..
+    #~##.##...
+    herders 5
+    good 14: E6, E7, F8, H8, E10
+    better 28: F2, I7, H8, E10
+    best 32: D2, G2, J7, I8, E10
+
+Move a rock in any text editor, or draw a new map. Then see its scores, and make its pages:
+
+    tmp/main --map paddock.txt --text
+    tmp/main --map paddock.txt --out puzzle.svg --key key.svg
+
+- A map has 8 to 16 rows, of one length from 8 to 16, and one `H`, which isn't on the edge. The `herders` line is optional.
+- The old medal lines are ignored, and so are blank lines, spaces at a line's end and Windows line ends.
+- If several pens tie for best, its line ends like `(one of 3)`, and the key says so.
+- Good or better is left out if the map has no pen for it.
+- A map is refused if the herd is already shut in, or there are too few herders to close a pen.
+- No output may go to the map's own file. Don't write `> paddock.txt`, since the shell empties the file before the program can refuse.
 
 ## What's proved
 
-For every puzzle that it makes:
-- Each of the three scores is exactly what some placement of herders achieves on the same map, and good < better < best.
+For every puzzle that it makes, from a seed or from your map:
+- Each score is exactly what some placement of herders achieves on the same map, and good < better < best.
 - Those placements leave no route to the edge, use no more than the allowed herders, and put them only on grass that the herd isn't standing on.
-- No placement of the allowed herders scores more than the best. Only the key's placement matches it, and that takes every herder.
+- No placement of the allowed herders scores more than the best, and none matches it with fewer herders than the key's.
+- The count of pens that tie for best is exact.
 - A pen's cells are just those that the herd can walk to. The edge is the map's outer ring: the cells from which one step leaves it.
 - The herd would escape from the good or the better pen if any of its herders left.
+
+For a seed's puzzle:
+- It has all three medals. Only the key's placement gets the best score, and that takes every herder.
 - The map has the size and the herders that the maker was asked for. It keeps to the limits in NOTES.md on the best pen's size, herders on the edge, the lesser scores, the share of grass, grass out of the herd's reach, and where the herd starts.
+- The maker always ends, with a puzzle or by giving up, and can't panic unless it runs out of stack or memory.
 
-The maker always ends, with a puzzle or by giving up, and can't panic unless it runs out of stack or memory. The search, with its route finder, is proved throughout and rests on no run-time check.
+For your own map, once it's been read:
+- The puzzle has that very map, and offers all the allowed herders.
+- Good is 30% to 60% of the best, and better is 65% to 90%.
+- If it says that the herd is shut in, or gives the fewest herders that could close a pen, that's true. A herd that's shut in never gets a puzzle.
+- No page or text is written until the check that the outputs lead away from the map's file has passed. The check itself is only tested.
 
-The proofs stop at the finished puzzle, before it's drawn.
+The search for the best pen, with its route finder, is proved throughout and rests on no run-time check. A good or better pen is checked against its rules on every run, however it was found.
+
+The proofs of the scores stop at the finished puzzle, before it's drawn or written as text.
 
 ## What's only tested
 
 - **That a seed makes a puzzle.** The maker gives up after 10,000 random maps, where the hardest options need about 100 on average.
-- **That a seed always makes the same puzzle.** The tests pin one for every size and number of herders, and make a key again from a page's footer.
-- **That the pages show the puzzle truly.** The tests read back the rocks, ponds, shading, labels, scores and sentences, and replay the key's herders on that map. Colors and layout are only compared with one pair of pages that was checked by eye.
-- **The command line,** and how it saves files. A script sends the pages to files and pipes, by name, link, descriptor and standard output.
+- **That a seed always makes the same pages.** The tests pin a pair for every size and number of herders, make a key again from a page's footer, and give a seed's text back as a map.
+- **That a medal is left out only when no pen could have it.** On small random maps, the tests ask for each score in turn, and compare with a slow model that lists them all.
+- **That your map is answered within 10 seconds, and without a panic.** The slowest map that a search for hard ones turned up takes about a third of a second.
+- **That a map's file is read as drawn,** and that a tie between pens of as many herders goes by reading order.
+- **That the pages and the text show the puzzle truly.** The tests read back the rocks, ponds, shading, labels, scores and sentences, and replay the key's herders on that map. Colors and the full layout are only compared with one pair of pages that was checked by eye.
+- **The command line,** and how it saves files. Scripts send the pages to files and pipes, and aim them at the map's file, by name, link, descriptor and standard output.
 
-The tests also compare the search with trying every placement on small maps.
+The tests also compare the search and its ties with trying every placement on small maps.
 
 ## The code
 
@@ -51,8 +102,11 @@ The tests also compare the search with trying every placement on small maps.
 | pen.stet | The rules: walks, answers and scores |
 | routes.stet | Escape routes that share no cell, and the gaps where herders close them |
 | search.stet | The branching on those routes |
-| puzzle.stet | The choice of the three scores |
+| legs.stet, fences.stet, bits.stet | The search for a lesser pen, by walking round its fence |
+| puzzle.stet | The choice of the scores, and the ties |
 | maker.stet | Random maps, and what makes one worth solving |
+| medals.stet | The medals, as the pages and the text show them |
+| text_form.stet | Writing a puzzle as text, and reading a map |
 | picture.stet, sprites.svg, pages.stet | The drawing |
 | proofs/ | The lemmas behind the claims |
 | golden/ | A puzzle and its key, which a test compares with what's drawn |

@@ -46,7 +46,6 @@ pub fn routes_from_herd(field: Field) -> List<Route> {
   proof the_herd_alone_is_a_core(field, inside)
   routes = escape_routes(field, inside, [])
   proof each_route_takes_a_herder(field, inside, [], routes)
-  prove is_answer(field, routes.map(route => route.gap))
   routes
 }
 

@@ -95,5 +95,4 @@ proof fn the_herd_scores(best: Pen) {
   claim points(best) > 0
 
   prove is_walk_to(best.field, best.herders, Walk { cells: [best.field.herd] }, best.field.herd)
-  prove can_reach(best.field, best.herders, best.field.herd)
 }

@@ -1,8 +1,7 @@
 # Notes
 
 ## Open questions about the spec
-- **May a map's file begin with a byte order mark?** Some Windows editors add one. Taken as no, since it isn't among the things that are ignored. The message says to save the file without it.
-- **Is a message an output that mustn't reach the map's file?** Taken as yes, so if standard error leads there, the command exits with 2 and says nothing. But no map is known for `--help`, or when the options can't be read, so that text goes wherever the shell sends it.
+- **What should `--round` do when no pen scores the nearest multiple of 5?** The ticket asks for that score, but rule 4 forbids printing one that can't be achieved. Taken as the nearest multiple in the medal's range that does have a pen, however far off it is. If none has, the medal keeps its score and its pen. The other choice is to keep the score as soon as the nearest multiple fails.
 
 ## Rules that must always hold
 1. With the herders where the key or the text puts them, the herd has no route to the edge.
@@ -13,6 +12,8 @@
 6. The same seed and options always make the same pages, byte for byte, in later versions too.
 7. If the command exits with 0, each page was written whole, to a place of its own.
 8. The file that `--map` names is never changed.
+9. `--round` never changes the map, the allowed herders, the best pen, its count of ties, or which medals there are.
+10. Without `--round`, every page and text is as it was before that option, byte for byte.
 
 ## Other rules
 
@@ -34,6 +35,7 @@
 ### On an editor's own map
 - The map is used exactly as drawn, and is answered within 10 seconds.
 - Ignored lines may be anywhere, and count toward `line N`. A tab isn't a space, and `herders` takes just one space before its number. A bad `herders` line is refused even if `--herders` is given.
+- One UTF-8 byte order mark at the very start of the file is ignored. Anywhere else it's a stray character like any other, so it's refused unless its line is ignored.
 - If the rows differ in length, the one at fault is the first that differs from most.
 - A footer shows each character of the file's name that can't be printed as U+FFFD.
 - The best pen may leave herders over. The puzzle still offers all that are allowed.
@@ -42,9 +44,16 @@
 - A seed's text, given back unchanged, gives the same text.
 - If the herd is shut in with no herders, or the allowed herders can't close a pen, the command writes nothing and exits with 1. In the second case it gives the fewest that could.
 
+### With `--round`
+- Good and better each become the multiple of 5 that's nearest their usual score, among those in their range that a pen achieves. That pen keeps to the allowed herders, needs each one that it shows, and is the same on every run.
+- A medal keeps its score and its pen if there's no such multiple, or its score is one already.
+- Both footers end with ` · rounded`, even if no score changed.
+- A rounded text, given back to `--map` with `--round`, gives the same text.
+
 ### Saving
 - `--out` and `--key` replace a file that's there.
 - The puzzle and its key can't go to the same file, pipe or device, even by a link or through standard output. That's refused with exit code 2. If they only meet through a link to a file that isn't there yet, the key is saved before the command is refused.
 - No output can go to the map's file either. That's refused with exit code 2, before anything is written.
+- If standard error leads to the map's file, the command exits with 2 and says nothing. But no map is known for `--help`, or when the options can't be read, so that text goes wherever the shell sends it.
 - The key is saved first. If that fails, the puzzle isn't printed or saved.
 - Each file is saved whole, but the two aren't saved together. If the puzzle's save fails, or two runs save to the same names at once, a key can be left beside another puzzle.

@@ -51,7 +51,7 @@ Move a rock in any text editor, or draw a new map. Then see its scores, and make
     tmp/main --map paddock.txt --out puzzle.svg --key key.svg
 
 - A map has 8 to 16 rows, of one length from 8 to 16, and one `H`, which isn't on the edge. The `herders` line is optional.
-- The old medal lines are ignored, and so are blank lines, spaces at a line's end and Windows line ends.
+- The old medal lines are ignored, and so are blank lines, spaces at a line's end, Windows line ends and a byte order mark at the very start.
 - If several pens tie for best, its line ends like `(one of 3)`, and the key says so.
 - Good or better is left out if the map has no pen for it.
 - A map is refused if the herd is already shut in, or there are too few herders to close a pen.

@@ -211,6 +211,27 @@ test "an editor's map gets the medals that it has, and its count of ties" with s
   })
 }
 
+const corner = """
+  .........
+  .........
+  ...#####.
+  ........#
+  ~..#....#
+  ...#....#
+  ...#...H#
+  ...######
+  herders 4
+
+  """
+
+test "a map's file may begin with a byte order mark" with scenarios {
+  with_tool(() => {
+    expect run_on("\u{feff}{corner}", "--text") == CommandResult {
+      stdout: "{corner}good 7: F4, F5, F6, G7\nbetter 17: C4\nbest 21: C3, B4, B6, C7\n",
+    }
+  })
+}
+
 test "a map's pages have its file's name in place of the seed" with scenarios {
   with_tool(() => {
     write_file("maps/a&b.txt", run_command("--seed 7 --height 8 --herders 4 --text").stdout)

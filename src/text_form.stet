@@ -52,12 +52,14 @@ pub BadMap is Shown {
 
 data Row { line: Int, symbols: [u8] }
 
+const byte_order_mark = "\u{feff}"
+
 // This takes bytes, since a line that's ignored needn't be UTF-8.
 pub fn parse(text: [u8]) -> OwnMap {
   var rows = List<Row>()
   var herders: Herders? = none
   var line = 0
-  for whole in text.split('\n') {
+  for whole in (text.strip_prefix(byte_order_mark) else text).split('\n') {
     line += 1
     content = (whole.strip_suffix("\r") else whole).trim_end_chars(" ")
     if content.is_empty() or Medal.all.any(medal => content.starts_with(medal.name)) { continue }
@@ -93,10 +95,6 @@ fn parse_herders(content: [u8], line: Int) -> Herders {
 }
 
 fn parse_row(symbols: [u8], line: Int) -> Row {
-  if symbols.starts_with("\u{feff}") {
-    fail BadMap { line, problem: "there's a byte order mark (BOM), so save the file without one" }
-  }
-
   if symbols.find_where(symbol => ground_of(symbol) is none) is some(at) {
     fail BadMap { line, problem: "character {at + 1} isn't one of . # ~ H" }
   }

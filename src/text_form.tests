@@ -41,8 +41,19 @@ test "a row has only the four symbols" {
   row = each(".x......#.", ". ......#.", ".h......#.", ".é......#.", ".\r......#.")
   expect with_line(2, row) == "line 2: character 2 isn't one of . # ~ H"
   expect with_line(2, ".#......#.\t") == "line 2: character 11 isn't one of . # ~ H"
-  expect with_line(1, "\u{feff}{rows[0]}").starts_with("line 1: there's a byte order mark")
   expect parse(['\n', 0xff]) fails BadMap { line: some(2), .. }
+}
+
+test "a byte order mark at the very start is ignored, whatever line it's on" {
+  text = "{each("", "\r\n", "best 1: A1\n")}{rows.join("\n")}"
+  expect parse("\u{feff}{text}") == parse(text)
+}
+
+test "any other byte order mark is a stray character" {
+  expect with_line(1, "\u{feff}\u{feff}{rows[0]}") == "line 1: character 1 isn't one of . # ~ H"
+  expect with_line(1, "\u{feff}{rows[0]}\u{feff}") == "line 1: character 11 isn't one of . # ~ H"
+  expect with_line(1, "\n\u{feff}{rows[0]}") == "line 2: character 1 isn't one of . # ~ H"
+  expect complaint(rows + ["\u{feff}herders 5"]) == "line 9: character 1 isn't one of . # ~ H"
 }
 
 test "the row that's blamed for its length is the odd one out" {

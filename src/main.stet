@@ -1,5 +1,6 @@
-// widest-pen [--seed N] [--width N] [--height N] [--herders N] [--text] [--out FILE] [--key FILE]
-// widest-pen --map FILE [--herders N] [--text] [--out FILE] [--key FILE]
+// widest-pen [--seed N] [--width N] [--height N] [--herders N] [--round] [--text] [--out FILE]
+//            [--key FILE]
+// widest-pen --map FILE [--herders N] [--round] [--text] [--out FILE] [--key FILE]
 import cli
 import io
 import ./maker { Herders, Recipe, Side }
@@ -16,6 +17,7 @@ data Options {
   height: Side?,      // rows in the map, or else 10
   map: cli.File?,     // use this map, in the form that --text gives, instead of a seed's
   herders: Herders?,  // how many herders the reader may place, or else the map's number, or 5
+  round: Bool,        // round the good and better scores to fives, where the map has such pens
   text: Bool,         // give the map and its answers as text, instead of the puzzle's page
   out: cli.File?,     // save the puzzle here instead of printing it
   key: cli.File?,     // also save the answer key here
@@ -57,9 +59,10 @@ fn name_of(file: cli.File) -> Text {
   name
 }
 
-fn footer_of(puzzle: Puzzle, source: Str) -> Text {
+fn footer_of(puzzle: Puzzle, source: Str, is_rounded: Bool) -> Text {
   grid = puzzle.best.field.grid
-  "{source} · width {grid.width} · height {grid.height} · {puzzle.allowed} herders"
+  ending = if is_rounded { " · rounded" } else { "" }
+  "{source} · width {grid.width} · height {grid.height} · {puzzle.allowed} herders{ending}"
 }
 
 fn has_map_and_recipe(options: Options) -> Bool {
@@ -112,12 +115,13 @@ fn run(options: Options, max_maps: Size) -> u8 {
 
   if would_share_file(options) { return refuse_same_file() }
 
-  (puzzle, source) = match options.map {
+  (usual, source) = match options.map {
     some(file) => from_map(file, options.herders)
     none => from_seed(options, max_maps)
   }
 
-  footer = footer_of(puzzle, source)
+  puzzle = if options.round { usual.rounded() } else { usual }
+  footer = footer_of(puzzle, source, options.round)
 
   // The key goes first, so that no puzzle is put out when its key couldn't be saved.
   if options.key is some(key) { write_page(key, pages.key_page(puzzle, footer).text()) }

@@ -274,3 +274,120 @@ test "a map can't have a seed or a size, or be an output" with scenarios {
     expect read_file("map.txt") == meadow and read_file("other.svg") is none
   })
 }
+
+const rounded_28 = """
+  ~~~~~~~~..
+  ~#..~~...#
+  #........#
+  .#....#..#
+  ..#..H#.#~
+  ...####..#
+  .......#..
+  ~~#..#...#
+  ~~.....#..
+  ..........
+  herders 5
+  good 15: G2, H3
+  better 25: I1, I7
+  best 31: I1, E7, J7, G9, I9
+
+  """
+
+const rounded_41 = """
+  ........
+  #.~~~#..
+  ...~~H#.
+  ....~..#
+  ....~..#
+  ..#..#.#
+  #......#
+  ....####
+  herders 3
+  good 5: G6
+  better 10: D6, D7
+  best 14: C4, B5, D7
+
+  """
+
+const rounded_9 = """
+  ~~~#...#
+  ~~#.#...
+  ~#...#..
+  #.......
+  #.H..#..
+  ~~~.....
+  #~~.....
+  ~~~#....
+  herders 3
+  good 5: D3, D4, D5
+  better 12: G4, D5, E6
+  best 16: G4, F6, E7
+
+  """
+
+test "a seed's scores are rounded, and its text comes back the same" with scenarios {
+  (options, text) = each(
+    ("--seed 28", rounded_28),
+    ("--seed 41 --width 8 --height 8 --herders 3", rounded_41),
+    ("--seed 9 --width 8 --height 8 --herders 3", rounded_9),
+  )
+  with_tool(() => {
+    expect run_command("{options} --round --text") == CommandResult { stdout: text }
+    expect run_on(text, "--round --text") == CommandResult { stdout: text }
+  })
+}
+
+const yard = """
+  ...........
+  #######....
+  #.....#....
+  #.....#....
+  #....H.....
+  #######..#.
+  ...........
+  .~.........
+  herders 5
+
+  """
+
+test "an editor's map is rounded, and keeps its medals and its ties" with scenarios {
+  (map, medals) = each(
+    ("{corner}", "good 10: G4, F5, E6\nbetter 15: E4\nbest 21: C3, B4, B6, C7\n"),
+    ("{yard}", "better 15: G5\nbest 21: H3, I4, J5, H7, I7\n"),
+    ("{meadow}herders 6\n", "good 1: D3, C4, E4, D5\nbest 2: D2, C3, E3, C4, E4, D5 (one of 4)\n"),
+  )
+  with_tool(() => {
+    expect run_on(map, "--round --text") == CommandResult { stdout: map + medals }
+    expect run_on(map + medals, "--round --text") == CommandResult { stdout: map + medals }
+  })
+}
+
+test "both pages have the rounded scores, and their footers say so" with scenarios {
+  with_tool(() => {
+    question = run_command("--seed 28 --round --key k.svg").stdout
+    key = read_file("k.svg") else panic("the key is saved")
+    for page in [question, key] {
+      expect [`"good">15<`, `"better">25<`, `"best">31<`].all(score => page.contains(score))
+      expect page.contains(">Seed 28 · width 10 · height 10 · 5 herders · rounded<")
+    }
+
+    expect key.contains(">Herders on G2, H3<") and key.contains(">Herders on I1, I7<")
+  })
+}
+
+test "where no score is rounded, only the footers change" with scenarios {
+  with_tool(() => {
+    usual = run_on(meadow, "--herders 6 --key usual.svg").stdout
+    (plain, marked) = (" · 6 herders<", " · 6 herders · rounded<")
+    expect run_on(meadow, "--herders 6 --round --key k.svg")
+      == CommandResult { stdout: usual.replace(plain, marked) }
+    expect read_file("usual.svg") is some(key) and read_file("k.svg") == key.replace(plain, marked)
+  })
+}
+
+test "the help describes --round" with scenarios {
+  with_tool(() => {
+    help = run_command("--help").stdout
+    expect help.lines().any(line => line.contains("--round") and line.contains("fives"))
+  })
+}

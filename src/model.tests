@@ -81,3 +81,14 @@ fn grass_beside(field: Field, cell: Cell) -> List<Cell> {
     next => field.ground.get(next) == :grass
   )
 }
+
+// Returns what `--round` makes of a medal's score, given the scores in its range that have a pen.
+pub fn rounded(usual: Int, possible: [Int]) -> Int {
+  for distance in 0..256 {
+    for score in [usual - distance, usual + distance] {
+      if score % 5 == 0 and possible.has(score) { return score }
+    }
+  }
+
+  usual
+}

@@ -52,6 +52,13 @@ pub spec fn is_lesser(pen: Pen, best: Pen, allowed: Int) -> Bool {
     and needs_every_herder(pen)
 }
 
+// This shares no number with the code that keeps it, so that a slip there breaks a proof.
+pub spec fn has_medals_in_range(puzzle: Puzzle) -> Bool {
+  best = points(puzzle.best)
+  (if puzzle.good is some(good) { 3 * best <= 10 * points(good) <= 6 * best })
+    and if puzzle.better is some(better) { 13 * best <= 20 * points(better) <= 18 * best }
+}
+
 // Just one placement gets the best score, and it takes every herder.
 pub spec fn has_one_answer(puzzle: Puzzle) -> Bool {
   best = puzzle.best
@@ -118,13 +125,7 @@ pub fn Puzzle.as_drawn(field: Field, allowed: Size) -> Puzzle {
     result.best.field == field and result.allowed == allowed and not is_answer(field, [])
   }
 
-  claim if succeeds and result.good is some(good) {
-    3 * points(result.best) <= 10 * points(good) <= 6 * points(result.best)
-  }
-
-  claim if succeeds and result.better is some(better) {
-    13 * points(result.best) <= 20 * points(better) <= 18 * points(result.best)
-  }
+  claim if succeeds { has_medals_in_range(result) }
 
   // A map is only refused for a true reason.
   claim if fails :shut_in { is_answer(field, []) }
@@ -140,8 +141,8 @@ pub fn Puzzle.as_drawn(field: Field, allowed: Size) -> Puzzle {
   best = break_tie(widest)
   proof every_tie_is_listed(best, allowed, pens, widest)
 
-  good = lesser_pen(best, allowed, pens, Share { least: 30, ideal: 50, most: 60 })
-  better = lesser_pen(best, allowed, pens, Share { least: 65, ideal: 75, most: 90 })
+  good = lesser_pen(best, allowed, pens, good_share)
+  better = lesser_pen(best, allowed, pens, better_share)
   Puzzle { allowed, good, better, best, widest }
 }
 
@@ -156,6 +157,12 @@ fn break_tie(pens: [Pen]) -> Pen {
 // In percent of the best score.
 data Share { least: Size, ideal: Size, most: Size } where most < 100
 
+const good_share = Share { least: 30, ideal: 50, most: 60 }
+const better_share = Share { least: 65, ideal: 75, most: 90 }
+
+// Returns the lowest and the highest score that the medal may have.
+fn Share.bounds(self, top: Size) -> (Int, Int) { ((@least * top).ceil_div(100), @most * top / 100) }
+
 // The search's pens come first, chosen as in `Puzzle.of`, so that a seed's map keeps its medals.
 fn lesser_pen(best: Pen, allowed: Size, pens: [Pen], share: Share) -> Pen? {
   proved require every pen in pens { pen.field == best.field and pen.herders.size <= allowed }
@@ -166,10 +173,52 @@ fn lesser_pen(best: Pen, allowed: Size, pens: [Pen], share: Share) -> Pen? {
 
   top = best.score()
   proof the_herd_scores(best)
-  (low, high) = ((share.least * top).ceil_div(100), share.most * top / 100)
+  (low, high) = share.bounds(top)
   fitting = pens.filter(pen => low <= pen.score() <= high and not has_idle_herder(pen))
   nearest(fitting, share.ideal * top / 100)
     else fences.find_pen(Wanted { field: best.field, allowed, low, high })
+}
+
+// Moves good and better to multiples of 5, where the map has pens for them.
+pub fn Puzzle.rounded(self) -> Puzzle {
+  proved require has_medals_in_range(self)
+  claim result.allowed == @allowed and result.best == @best and result.widest == @widest
+  claim is_kept_or_rounded(@good, result.good) and is_kept_or_rounded(@better, result.better)
+  claim has_medals_in_range(result)
+
+  proof the_herd_scores(@best)
+  good = @good.map(pen => @rounded_pen(pen, good_share) else pen)
+  better = @better.map(pen => @rounded_pen(pen, better_share) else pen)
+  Puzzle { ..self, good, better }
+}
+
+// No medal comes or goes, and a pen only changes to make its score a multiple of 5.
+pub spec fn is_kept_or_rounded(usual: Pen?, shown: Pen?) -> Bool {
+  shown == usual
+    or (usual is some(from) and shown is some(to) and points(from) % 5 != 0 and points(to) % 5 == 0)
+}
+
+// Returns none if the usual pen should stay. A score that's printed has to be achieved, so this
+// passes over any multiple of 5 that has no pen.
+fn Puzzle.rounded_pen(self, usual: Pen, share: Share) -> Pen? {
+  claim if result is some(pen) {
+    is_lesser(pen, @best, @allowed)
+      and share.least * points(@best) <= 100 * points(pen) <= share.most * points(@best)
+      and points(usual) % 5 != 0
+      and points(pen) % 5 == 0
+  }
+
+  if usual.score() % 5 == 0 { return none }
+
+  proof the_herd_scores(@best)
+  (low, high) = share.bounds(@best.score())
+  fives = List.filled_by(high / 5 + 1, at => 5 * at).filter(score => score >= low)
+  for score in fives.sorted_by(five => (five - usual.score()).abs()) {
+    wanted = Wanted { field: copy @best.field, allowed: @allowed, low: score, high: score }
+    if fences.find_pen(wanted) is some(pen) { return pen }
+  }
+
+  none
 }
 
 // A pen that would hold without one of its herders looks like a mistake in the key.

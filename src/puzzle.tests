@@ -100,3 +100,48 @@ test "a medal is left out only when no pen could have it" (seed: u64, allowed: m
   expect (puzzle.good is not none) == scores.any(score => 3 * best <= 10 * score <= 6 * best)
   expect (puzzle.better is not none) == scores.any(score => 13 * best <= 20 * score <= 18 * best)
 }
+
+fn scores_of(puzzle: Puzzle) -> Text {
+  awards_of(puzzle).map(award => "{award.pen.score()}").join(" ")
+}
+
+test "a rounded score is the nearest multiple of 5 that's in range and has a pen" {
+  (seed, herders, before, after) = each(
+    (7, 5, "14 28 32", "15 25 32"),  // 30 is out of range.
+    (1, 3, "12 21 26", "15 20 26"),  // No pen scores 10.
+    (2, 3, "19 23 32", "19 23 32"),  // No pen scores 10, 15 or 25.
+  )
+  usual = maker.make(maker.Recipe { seed: u64(seed), width: 10, height: 10, herders })
+  expect scores_of(usual) == before and scores_of(usual.rounded()) == after
+}
+
+// Compares each medal with the model's, given the scores that the map has pens for.
+fn expect_rounding(usual: Puzzle, scores: [Int]) {
+  rounded = usual.rounded()
+  best = usual.best.score()
+  for (before, after, least, most) in [
+    (usual.good, rounded.good, 30, 60),
+    (usual.better, rounded.better, 65, 90),
+  ] {
+    possible = scores.filter(score => least * best <= 100 * score <= most * best)
+    expect after.map(pen => Int(pen.score()))
+      == before.map(pen => model.rounded(pen.score(), possible))
+    if after?.score() == before?.score() { expect after == before }
+  }
+}
+
+test "rounding agrees with listing every pen" (seed: u64, allowed: maker.Herders) {
+  set_time_limit(120s)
+  field = scatter(seed, 8, 7)
+  usual = Puzzle.as_drawn(field, allowed) catch _ { return }
+  expect_rounding(usual, model.lean_scores(field, allowed, [field.herd]).keys())
+}
+
+// A lane can be closed anywhere, so these have every score, even at the very ends of a range.
+test "rounding agrees with the model in a lane of any length" {
+  for length in 1..=83 {  // A longer one has more cells than a map may.
+    wall = "#".repeat(length + 2)
+    usual = Puzzle.as_drawn(sketch("{wall}\n#H{".".repeat(length)}\n{wall}"), 3)
+    expect_rounding(usual, List.filled_by(length, at => at + 1))
+  }
+}

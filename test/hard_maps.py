@@ -84,15 +84,47 @@ MAZE = """
     ..######.######.
 """
 
-for drawing, medals, best in [
-    (LANES, "good better best", 133),
-    (LATTICE, "good better best", 147),
-    (ROOM, "better best", 181),
-    (MAZE, "best", 122),
-]:
+# Bred to be slow with --round, which has to rule out every multiple of 5 from 40 to 70.
+NO_FIVES = """
+    .###.#...##...#.
+    ..##..##.#####..
+    #.#.#.#..#...#.#
+    #..#..#.##.#...#
+    .#.#.##..#..#..#
+    #..#..#.#..#.##.
+    ##.#.#..#.#...##
+    .H.#.#.#..#.#.#.
+    #........#..#.##
+    #..####....#...#
+    #.#..#..#..###.#
+    .#.....#.#...#.#
+    #..####...##...#
+    #.#...#.....#..#
+    #...#...#.#....#
+    .###.###########
+"""
+
+
+def medal_lines(drawing, options=""):
     Path("map").write_text("\n".join(drawing.split()))
-    command = [os.environ["PROGRAM"], *"--map map --herders 8 --text --key key.svg".split()]
-    lines = subprocess.check_output(command, text=True, timeout=10).splitlines()
+    arguments = f"--map map --herders 8 --text --key key.svg {options}".split()
+    text = subprocess.check_output([os.environ["PROGRAM"], *arguments], text=True, timeout=10)
+    lines = text.splitlines()
     assert lines[:17] == [*drawing.split(), "herders 8"], lines
-    assert [line.split()[0] for line in lines[17:]] == medals.split(), lines
+    return lines[17:]
+
+
+for drawing, medals, best, rounded in [
+    (LANES, "good better best", 133, ["good 55", "better 105"]),
+    (LATTICE, "good better best", 147, ["good 75", "better 115"]),
+    (ROOM, "better best", 181, ["better 135"]),
+    (MAZE, "best", 122, []),
+    (NO_FIVES, "good better best", 122, ["good 37", "better 85"]),
+]:
+    lines = medal_lines(drawing)
+    assert [line.split()[0] for line in lines] == medals.split(), lines
     assert lines[-1].startswith(f"best {best}: "), lines
+
+    *lesser, last = medal_lines(drawing, "--round")
+    assert [line.split(":")[0] for line in lesser] == rounded, lesser
+    assert last == lines[-1], last

@@ -24,6 +24,9 @@ DIGEST_BY_HERDERS = {
 # Both pages of all those puzzles, byte for byte, as they were before --map was added.
 PAGES_DIGEST = "7e9fcc3a1ed2ed06"
 
+# The same with --round, as they were when it was added.
+ROUNDED_DIGEST = "38b04639a2928e85"
+
 # This leaves out the decoration, so a failure tells whether the puzzles changed or just their looks.
 PIECES = ("#rock", "#ripple", "#herd", "#herder")
 
@@ -38,13 +41,14 @@ def pieces_in(key):
         yield sorted(sprite for sprite in sprites if sprite[0] in PIECES)
 
 
-def digests_for(herders):
+def digests_for(herders, *flags):
     digest, pages = hashlib.sha256(), hashlib.sha256()
     key = f"key-{herders}.svg"
     for width, height in itertools.product(range(8, 17), repeat=2):
         seed = f"{herders}{width:02}{height:02}"
         options = f"--seed {seed} --width {width} --height {height} --herders {herders} --key {key}"
-        puzzle = subprocess.check_output([os.environ["PROGRAM"], *options.split()], timeout=60)
+        command = [os.environ["PROGRAM"], *options.split(), *flags]
+        puzzle = subprocess.check_output(command, timeout=60)
         pages.update(puzzle + Path(key).read_bytes())
         digest.update(repr(list(pieces_in(ElementTree.parse(key)))).encode())
 
@@ -53,9 +57,13 @@ def digests_for(herders):
 
 with ThreadPoolExecutor() as pool:
     puzzles, pages = zip(*pool.map(digests_for, DIGEST_BY_HERDERS))
+    rounded = list(pool.map(lambda herders: digests_for(herders, "--round")[1], DIGEST_BY_HERDERS))
 
 found = dict(zip(DIGEST_BY_HERDERS, puzzles))
 assert found == DIGEST_BY_HERDERS, f"some puzzles have changed: {found}"
 
 found = hashlib.sha256(b"".join(pages)).hexdigest()[:16]
 assert found == PAGES_DIGEST, f"some pages have changed: {found}"
+
+found = hashlib.sha256(b"".join(rounded)).hexdigest()[:16]
+assert found == ROUNDED_DIGEST, f"some rounded pages have changed: {found}"

@@ -16,6 +16,7 @@ The puzzle is an A4 page of SVG, with good, better and best scores to aim for. I
 | `--width N`, `--height N` | The map's size, from 8 to 16 | 10 |
 | `--map FILE` | Your own map, in place of a seed and a size | a seed's map |
 | `--herders N` | How many herders the reader may place, from 3 to 8 | the map file's number, or 5 |
+| `--round` | Round the good and better scores to fives | not rounded |
 | `--text` | Give the map and its answers as text, in place of the puzzle's page | a page |
 | `-o`, `--out FILE` | Where to save the puzzle | standard output |
 | `-k`, `--key FILE` | Where to save the key | no key |
@@ -57,6 +58,18 @@ Move a rock in any text editor, or draw a new map. Then see its scores, and make
 - A map is refused if the herd is already shut in, or there are too few herders to close a pen.
 - No output may go to the map's own file. Don't write `> paddock.txt`, since the shell empties the file before the program can refuse.
 
+## Scores in fives
+
+For readers who count in fives, add `--round` to a seed or to your own map:
+
+    tmp/main --seed 7 --round --out puzzle.svg --key key.svg
+
+Good becomes the nearest multiple of 5 that's 30% to 60% of the best, and better the nearest that's 65% to 90%. The best isn't rounded. So 14, 28 and 32 become 15, 25 and 32, on both pages and in the text.
+
+- A multiple is passed over if no pen that needs each of its herders has just that score.
+- A medal keeps its score and its pen if no multiple is left, or its score is one already. So some scores stay unrounded, mostly with few herders. If that matters, try another seed.
+- Both footers end with ` · rounded`. To make such a puzzle's key later, give `--round` again.
+
 ## What's proved
 
 For every puzzle that it makes, from a seed or from your map:
@@ -78,6 +91,11 @@ For your own map, once it's been read:
 - If it says that the herd is shut in, or gives the fewest herders that could close a pen, that's true. A herd that's shut in never gets a puzzle.
 - No page or text is written until the check that the outputs lead away from the map's file has passed. The check itself is only tested.
 
+With `--round`:
+- Rounding leaves the map, the allowed herders, the best pen, its ties and which medals there are as they were.
+- Good is still 30% to 60% of the best, and better 65% to 90%.
+- A medal's pen only changes if its score wasn't a multiple of 5, and now is. That it changes whenever it should is only tested.
+
 The search for the best pen, with its route finder, is proved throughout and rests on no run-time check. A good or better pen is checked against its rules on every run, however it was found.
 
 The proofs of the scores stop at the finished puzzle, before it's drawn or written as text.
@@ -85,9 +103,10 @@ The proofs of the scores stop at the finished puzzle, before it's drawn or writt
 ## What's only tested
 
 - **That a seed makes a puzzle.** The maker gives up after 10,000 random maps, where the hardest options need about 100 on average.
-- **That a seed always makes the same pages.** The tests pin a pair for every size and number of herders, make a key again from a page's footer, and give a seed's text back as a map.
+- **That a seed always makes the same pages.** The tests pin a pair for every size and number of herders, with and without `--round`, make a key again from a page's footer, and give a seed's text back as a map.
 - **That a medal is left out only when no pen could have it.** On small random maps, the tests ask for each score in turn, and compare with a slow model that lists them all.
-- **That your map is answered within 10 seconds, and without a panic.** The slowest map that a search for hard ones turned up takes about a third of a second.
+- **That `--round` takes the nearest multiple of 5 that has a pen,** and only keeps another score when there's none. The tests compare with that model too.
+- **That your map is answered within 10 seconds, and without a panic.** The slowest map that a search for hard ones turned up takes about a third of a second, or two thirds with `--round`. That rounding a seed's puzzle can't panic is only tested too.
 - **That a map's file is read as drawn,** and that a tie between pens of as many herders goes by reading order.
 - **That the pages and the text show the puzzle truly.** The tests read back the rocks, ponds, shading, labels, scores and sentences, and replay the key's herders on that map. Colors and the full layout are only compared with one pair of pages that was checked by eye.
 - **The command line,** and how it saves files. Scripts send the pages to files and pipes, and aim them at the map's file, by name, link, descriptor and standard output.
@@ -103,7 +122,7 @@ The tests also compare the search and its ties with trying every placement on sm
 | routes.stet | Escape routes that share no cell, and the gaps where herders close them |
 | search.stet | The branching on those routes |
 | legs.stet, fences.stet, bits.stet | The search for a lesser pen, by walking round its fence |
-| puzzle.stet | The choice of the scores, and the ties |
+| puzzle.stet | The choice of the scores, their rounding, and the ties |
 | maker.stet | Random maps, and what makes one worth solving |
 | medals.stet | The medals, as the pages and the text show them |
 | text_form.stet | Writing a puzzle as text, and reading a map |

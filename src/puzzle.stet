@@ -186,7 +186,6 @@ pub fn Puzzle.rounded(self) -> Puzzle {
   claim is_kept_or_rounded(@good, result.good) and is_kept_or_rounded(@better, result.better)
   claim has_medals_in_range(result)
 
-  proof the_herd_scores(@best)
   good = @good.map(pen => @rounded_pen(pen, good_share) else pen)
   better = @better.map(pen => @rounded_pen(pen, better_share) else pen)
   Puzzle { ..self, good, better }

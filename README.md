@@ -72,9 +72,12 @@ Good becomes the nearest multiple of 5 that's 30% to 60% of the best, and better
 
 ## What's proved
 
-For every puzzle that it makes, from a seed or from your map:
-- Each score is exactly what some placement of herders achieves on the same map, and good < better < best.
+The proofs of the scores start once the options and any map's file have been read. They stop at the finished puzzle, before it's drawn or written as text.
+
+For every puzzle that it makes, from a seed or from your map, rounded or not:
+- Each score is exactly what some placement of herders achieves on the same map.
 - Those placements leave no route to the edge, use no more than the allowed herders, and put them only on grass that the herd isn't standing on.
+- Good is 30% to 60% of the best, and better is 65% to 90%.
 - No placement of the allowed herders scores more than the best, and none matches it with fewer herders than the key's.
 - The count of pens that tie for best is exact.
 - A pen's cells are just those that the herd can walk to. The edge is the map's outer ring: the cells from which one step leaves it.
@@ -82,23 +85,21 @@ For every puzzle that it makes, from a seed or from your map:
 
 For a seed's puzzle:
 - It has all three medals. Only the key's placement gets the best score, and that takes every herder.
-- The map has the size and the herders that the maker was asked for. It keeps to the limits in NOTES.md on the best pen's size, herders on the edge, the lesser scores, the share of grass, grass out of the herd's reach, and where the herd starts.
-- The maker always ends, with a puzzle or by giving up, and can't panic unless it runs out of stack or memory.
+- It has the size and the number of herders that were asked for.
+- The best pen covers at least a fifth of the map, and at most half of its herders stand on the edge.
+- At least 60% of the map is grass. The herd starts near the middle, and with no herders it can reach all the grass.
+- Making it always ends, with a puzzle or by giving up, and can't crash unless it runs out of stack or memory. That isn't proved of rounding it.
 
-For your own map, once it's been read:
+For your own map:
 - The puzzle has that very map, and offers all the allowed herders.
-- Good is 30% to 60% of the best, and better is 65% to 90%.
 - If it says that the herd is shut in, or gives the fewest herders that could close a pen, that's true. A herd that's shut in never gets a puzzle.
-- No page or text is written until the check that the outputs lead away from the map's file has passed. The check itself is only tested.
+- A page or text is only written after a check finds that it won't go to the map's file. That the check is right is only tested.
 
 With `--round`:
 - Rounding leaves the map, the allowed herders, the best pen, its ties and which medals there are as they were.
-- Good is still 30% to 60% of the best, and better 65% to 90%.
-- A medal's pen only changes if its score wasn't a multiple of 5, and now is. That it changes whenever it should is only tested.
+- A medal whose score is already a multiple of 5 keeps its pen. Any other either keeps its pen, or gets one that scores a multiple of 5. That it's rounded whenever it can be, and to the nearest multiple with a pen, is only tested.
 
 The search for the best pen, with its route finder, is proved throughout and rests on no run-time check. A good or better pen is checked against its rules on every run, however it was found.
-
-The proofs of the scores stop at the finished puzzle, before it's drawn or written as text.
 
 ## What's only tested
 
@@ -106,7 +107,7 @@ The proofs of the scores stop at the finished puzzle, before it's drawn or writt
 - **That a seed always makes the same pages.** The tests pin a pair for every size and number of herders, with and without `--round`, make a key again from a page's footer, and give a seed's text back as a map.
 - **That a medal is left out only when no pen could have it.** On small random maps, the tests ask for each score in turn, and compare with a slow model that lists them all.
 - **That `--round` takes the nearest multiple of 5 that has a pen,** and only keeps another score when there's none. The tests compare with that model too.
-- **That your map is answered within 10 seconds, and without a panic.** The slowest map that a search for hard ones turned up takes about a third of a second, or two thirds with `--round`. That rounding a seed's puzzle can't panic is only tested too.
+- **That your map is answered within 10 seconds, and without a panic.** The slowest map that a search for hard ones turned up takes about a third of a second, or about a second with `--round`. That rounding a seed's puzzle can't panic is only tested too.
 - **That a map's file is read as drawn,** and that a tie between pens of as many herders goes by reading order.
 - **That the pages and the text show the puzzle truly.** The tests read back the rocks, ponds, shading, labels, scores and sentences, and replay the key's herders on that map. Colors and the full layout are only compared with one pair of pages that was checked by eye.
 - **The command line,** and how it saves files. Scripts send the pages to files and pipes, and aim them at the map's file, by name, link, descriptor and standard output.

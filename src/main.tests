@@ -110,6 +110,24 @@ test "no puzzle is printed if its key can't be saved" with scenarios {
   })
 }
 
+test "a puzzle that can't be saved leaves the old key, and makes no new one" with scenarios {
+  with_tool(() => {
+    expect run_command("--seed 7 -o a.svg -k k.svg") == CommandResult {}
+    key = read_file("k.svg")
+    expect run_command("--seed 8 -o no/a.svg -k k.svg") == CommandResult {
+      exit_code: 1,
+      stderr: "widest-pen: \"no/a.svg\": no such file or folder\n",
+    }
+
+    expect read_file("k.svg") == key
+
+    write_file("pages/notes.txt", "spring\n")
+    expect run_command("--seed 8 --text -o pages -k new.svg")
+      == CommandResult { exit_code: 1, stderr: "widest-pen: \"pages\": it's a folder\n" }
+    expect read_file("new.svg") is none
+  })
+}
+
 test "a seed that runs out of maps writes nothing" with scenarios {
   scenarios.run(() => command(max_maps: 2), autostart: false, () => {
     write_file("k.svg", "old")

@@ -14,6 +14,7 @@
 8. The file that `--map` names is never changed.
 9. `--round` never changes the map, the allowed herders, the best pen, its count of ties, or which medals there are.
 10. Without `--round`, every page and text is as it was before that option, byte for byte.
+11. A run that can't save one of its two files leaves both as they were, and no new file, within the limits in README.md.
 
 ## Other rules
 
@@ -52,8 +53,9 @@
 
 ### Saving
 - `--out` and `--key` replace a file that's there.
-- The puzzle and its key can't go to the same file, pipe or device, even by a link or through standard output. That's refused with exit code 2. If they only meet through a link to a file that isn't there yet, the key is saved before the command is refused.
+- The puzzle and its key can't go to the same file, pipe or device, even by a link or through standard output. That's refused with exit code 2, and no file is left.
 - No output can go to the map's file either. That's refused with exit code 2, before anything is written.
 - If standard error leads to the map's file, the command exits with 2 and says nothing. But no map is known for `--help`, or when the options can't be read, so that text goes wherever the shell sends it.
-- The key is saved first. If that fails, the puzzle isn't printed or saved.
-- Each file is saved whole, but the two aren't saved together. If the puzzle's save fails, or two runs save to the same names at once, a key can be left beside another puzzle.
+- If the key can't be written, the puzzle isn't printed or saved.
+- The key's file is also left as it was if the puzzle can't be printed, or its reader has gone.
+- A key that goes to standard output, a pipe, a device or a descriptor is sent before the puzzle.

@@ -23,6 +23,14 @@ The puzzle is an A4 page of SVG, with good, better and best scores to aim for. I
 
 The foot of each page gives its seed and options, so you can make a puzzle's key later. The largest puzzles take up to about half a second. The exit code is 2 for a wrong option, and 1 if a page can't be written, a map is refused or a seed makes no puzzle. If the reader of standard output has gone, it's 141.
 
+## When a save fails
+
+A run that can't save the puzzle or the key exits with 1, and leaves both files as they were. It writes the key to a hidden file, saves or prints the puzzle, and only then gives the key its name. There are limits:
+
+- What has gone to standard output, a pipe, a device or a descriptor such as `/dev/fd/3` isn't taken back. Nor is a file that the shell has emptied for `>`.
+- A kill or a disk failure at the last moment may leave a mixed pair, with a puzzle beside another's key. So may a key's file that only refuses that last step, as one that's mounted by itself does. A kill may also leave a hidden file, whose name ends in `.saving~`.
+- Two runs that save to the same names at once may leave a mixed pair too.
+
 ## Your own map
 
 To edit a seed's map, save it as text:
@@ -110,7 +118,7 @@ The search for the best pen, with its route finder, is proved throughout and res
 - **That your map is answered within 10 seconds, and without a panic.** The slowest map that a search for hard ones turned up takes about a third of a second, or about a second with `--round`. That rounding a seed's puzzle can't panic is only tested too.
 - **That a map's file is read as drawn,** and that a tie between pens of as many herders goes by reading order.
 - **That the pages and the text show the puzzle truly.** The tests read back the rocks, ponds, shading, labels, scores and sentences, and replay the key's herders on that map. Colors and the full layout are only compared with one pair of pages that was checked by eye.
-- **The command line,** and how it saves files. Scripts send the pages to files and pipes, and aim them at the map's file, by name, link, descriptor and standard output.
+- **The command line,** and how it saves files. That a failed run leaves both files as they were is tried with missing folders, read-only files, links, closed pipes and a disk that fills up. Scripts send the pages to files and pipes, and aim them at the map's file, by name, link, descriptor and standard output.
 
 The tests also compare the search and its ties with trying every placement on small maps.
 

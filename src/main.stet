@@ -2,6 +2,8 @@
 //            [--key FILE]
 // widest-pen --map FILE [--herders N] [--round] [--text] [--out FILE] [--key FILE]
 import cli
+import file_changes
+import file_details
 import io
 import ./maker { Herders, Recipe, Side }
 import ./pages
@@ -94,6 +96,52 @@ fn would_share_file(options: Options) -> Bool {
 
 fn write_page(file: cli.File?, page: Str) { io.save_or_print(file?.path(), add => add(page)) }
 
+// The ways to end early that aren't reported as a failure to save.
+type Stop = same_file | reader_gone
+
+// Saves both pages or neither, but for a failure at the very last step.
+fn write_pair(options: Options, page: Str, key: cli.File, key_page: Str) {
+  if save_after(key.path(), key_page, () => write_before_key(options, page)) { return }
+
+  // A pipe or a device can't wait. It goes first, so that no puzzle is put out without its key.
+  write_page(key, key_page)
+  write_page(options.out, page)
+}
+
+// Writes the page to a hidden file, which only takes the path's place once `first` has succeeded.
+// Returns false, having done nothing, if the path isn't one that can be saved that way.
+fn save_after<E>(path: Path, page: Str, first: fn() fails E | io.Error) -> Bool {
+  _ = file_details.resolve_link(path) catch io.Error { reason: :denied, .. } { return false }
+
+  var has_begun = false
+  file_changes.save_by_writer(path, draft => {
+    has_begun = true
+    draft.add(page)
+    draft.sync()  // A full disk has to show now, and not after `first`.
+    first()
+  }) catch io.Error(e) {
+    if has_begun or e.reason is not (:invalid | :not_file) { fail e }
+  }
+
+  has_begun
+}
+
+// Puts out the puzzle while its key waits.
+fn write_before_key(options: Options, page: Str) {
+  // If the reader had gone, write_page would end the program, and leave the key's hidden file.
+  if options.out is some(out) and not ["/dev/stdout", "/dev/fd/1"].has(out.text()) {
+    write_page(out, page)
+
+    // Two names for a new file, such as a link and its target, only show as one once it exists.
+    if would_share_file(options) {
+      io.remove(file_details.resolve_link(out.path()))
+      fail Stop.same_file
+    }
+  } else {
+    io.write_stdout(page) catch io.Error { reason: :closed, .. } { fail Stop.reader_gone }
+  }
+}
+
 fn refuse(reason: LogLine) -> u8 { cli.report(cli.invalid(program, reason)) }
 
 fn refuse_same_file() -> u8 { refuse("the puzzle and its key can't go to the same file") }
@@ -101,8 +149,9 @@ fn refuse_same_file() -> u8 { refuse("the puzzle and its key can't go to the sam
 fn run(options: Options, max_maps: Size) -> u8 {
   // No page is saved or printed until the outputs have been found to lead away from the map.
   claim before write_page(_, _) { would_change_map(options) returned false }
-  claim never uses files except [files.read, write_page]
-  claim never uses Stdout except [write_page, cli.report]
+  claim before write_pair(_, _, _, _) { would_change_map(options) returned false }
+  claim never uses files except [files.read, write_page, write_pair]
+  claim never uses Stdout except [write_page, write_pair, cli.report]
 
   if would_log_to_map(options) { return 2 }
   if has_map_and_recipe(options) {
@@ -122,26 +171,29 @@ fn run(options: Options, max_maps: Size) -> u8 {
 
   puzzle = if options.round { usual.rounded() } else { usual }
   footer = footer_of(puzzle, source, options.round)
-
-  // The key goes first, so that no puzzle is put out when its key couldn't be saved.
-  if options.key is some(key) { write_page(key, pages.key_page(puzzle, footer).text()) }
-
-  // A link to the key can't be recognized until the key exists.
-  if would_share_file(options) { return refuse_same_file() }
-
   page: Text = if options.text {
     text_form.write(puzzle)
   } else {
     pages.puzzle_page(puzzle, footer).text()
   }
 
-  write_page(options.out, page)
+  match options.key {
+    some(key) => write_pair(options, page, key, pages.key_page(puzzle, footer).text())
+    none => write_page(options.out, page)
+  }
+
   0
 }
 
 fn command(max_maps: Size) -> u8 {
   options = cli.read<Options>(program) catch e { return cli.report(e) }
-  run(options, max_maps) catch e { io.report(1, "widest-pen: {e}") }
+  run(options, max_maps) catch e {
+    match e {
+      Stop(:same_file) => refuse_same_file()
+      Stop(:reader_gone) => 141
+      else => io.report(1, "widest-pen: {e}")
+    }
+  }
 }
 
 fn main() -> u8 { command(maker.map_limit) }

@@ -86,7 +86,16 @@ test "nor by a link to a key that isn't there yet" with scenarios {
 
     result = run_command("--seed 1 --out link.svg --key k.svg")
     expect result.exit_code == 2 and result.stderr.contains("can't go to the same file")
-    expect read_file("k.svg") is some(key) and key.contains("The Widest Pen: Key")
+    expect all_files().is_empty()
+  })
+}
+
+test "nor by a name that differs only in case, on a disk that ignores it" with scenarios {
+  with_tool(() => {
+    main_host().edit_disk(disk => { disk.ignores_case = true })
+    result = run_command("--seed 1 --out a.svg --key A.svg")
+    expect result.exit_code == 2 and result.stderr.contains("can't go to the same file")
+    expect all_files().is_empty()
   })
 }
 

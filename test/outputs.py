@@ -26,11 +26,12 @@ SETUPS = {
 }
 
 
-def run(kind, arguments):
+def run(kind, arguments, setup=""):
     """Returns the exit code, the messages, and what arrived in a and in b."""
     script = f"""
         ln -s a link-a; ln -s b link-b
         {SETUPS[kind]}
+        {setup}
         "$PROGRAM" --seed 1 {arguments}
     """
     with tempfile.TemporaryDirectory() as folder:
@@ -59,10 +60,9 @@ for kind, key_way, puzzle_way in itertools.product(SETUPS, WAYS, WAYS):
     case = f"{kind}, key by {key_way}, puzzle by {puzzle_way}"
     ways = {key_way, puzzle_way}
 
-    # One place is refused, and left alone unless a link only leads there once the key is saved.
-    is_seen_late = kind == "new file" and ways in ({"link", "name"}, {"link", "full path"})
+    # One place is refused, and left alone.
     code, message, arrived, _ = send(kind, key_way, "a", puzzle_way, "a")
-    if code != 2 or "same file" not in message or arrived != (KEY if is_seen_late else b""):
+    if code != 2 or "same file" not in message or arrived:
         wrong.append(f"one place, {case}: exit {code}, {len(arrived)} bytes, {message!r}")
 
     # Two places each get their own page. Standard output can only lead to one of them.
@@ -72,3 +72,15 @@ for kind, key_way, puzzle_way in itertools.product(SETUPS, WAYS, WAYS):
             wrong.append(f"two places, {case}: exit {result[0]}, {result[1]!r}")
 
 assert not wrong, "\n".join([*wrong, f"{len(wrong)} cases are wrong"])
+
+# One reader can take the key from a named pipe, and then the puzzle from another.
+IN_TURN = "--key k --out p & cat k > a; cat p > b; wait $!"
+assert run("new file", IN_TURN, "mkfifo k p") == (0, "", KEY, PUZZLE)
+
+# While a key waits for its puzzle's reader, another run can save to its name. The last one wins.
+MEANWHILE = """--key a --out p &
+    until compgen -G '.a*' > /dev/null; do sleep 0.01; done
+    "$PROGRAM" --seed 2 --key a --out b || echo failed >&2
+    cat p > b; wait $!
+"""
+assert run("new file", MEANWHILE, "mkfifo p") == (0, "", KEY, PUZZLE)

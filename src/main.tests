@@ -2,6 +2,7 @@ import file_details
 import server/scenarios {
   CommandResult, main_host, read_file, read_file_bytes, run_command, write_file,
 }
+import ./reader
 
 fn with_tool(scene: fn()) { scenarios.run(main, autostart: false, scene) }
 
@@ -331,6 +332,28 @@ test "a map's pages have its file's name in place of the seed" with scenarios {
     expect run_command("--map maps/a&b.txt --out p.svg --key k.svg") == CommandResult {}
     expect read_file("p.svg") == golden_puzzle.replace("Seed 7", "Map a&amp;b.txt")
     expect read_file("k.svg") == golden_key.replace("Seed 7", "Map a&amp;b.txt")
+  })
+}
+
+// Returns the lines at the foot of a page.
+fn footer_in(page: Str) -> List<Text> {
+  page.lines().filter(line => line.contains(`font-size="12"`)).flat_map(reader.texts_in)
+}
+
+// Makes a map's puzzle and its key, and returns the footer that they have to share.
+fn footer_for(path: Str, map: Str, options: Str = "") -> List<Text> {
+  write_file(path, map)
+  footer = footer_in(run_command("--map {path} --key k.svg {options}").stdout)
+  expect read_file("k.svg") is some(key) and footer_in(key) == footer
+  footer
+}
+
+test "an edited map's key can't pass for the old puzzle's" with scenarios {
+  with_tool(() => {
+    expect footer_for("m.txt", seed_7)
+      == ["Map m.txt · check 7AA9CFCC · width 10 · height 10 · 5 herders"]
+    expect footer_for("m.txt", seed_7.replace(".#....#...", ".#........"))
+      == ["Map m.txt · check 1BF035F3 · width 10 · height 10 · 5 herders"]
   })
 }
 

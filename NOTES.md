@@ -13,8 +13,9 @@
 7. If the command exits with 0, each page was written whole, to a place of its own.
 8. The file that `--map` names is never changed.
 9. `--round` never changes the map, the allowed herders, the best pen, its count of ties, or which medals there are.
-10. Without `--round`, every page and text is as it was before that option, byte for byte.
+10. Without `--round`, every page and text is as it was before that option, byte for byte, but for the footer of an editor's own map.
 11. A run that can't save one of its two files leaves both as they were, and no new file, within the limits in README.md.
+12. For an editor's own map, a puzzle and its key have the same footer, and changing any one cell changes it.
 
 ## Other rules
 

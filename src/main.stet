@@ -47,7 +47,9 @@ fn from_seed(options: Options, max_maps: Size) -> (Puzzle, Text) {
 
 fn from_map(file: cli.File, herders: Herders?) -> (Puzzle, Text) {
   own = text_form.parse(io.read(file.path()))
-  (Puzzle.as_drawn(own.field, herders else own.herders else default_herders), "Map {name_of(file)}")
+  puzzle = Puzzle.as_drawn(own.field, herders else own.herders else default_herders)
+  code = Int(text_form.check_code(own.field)).hex(8).upper_ascii()
+  (puzzle, "Map {name_of(file)} · check {code}")
 }
 
 // Leaves out the folders, and replaces any character that would break a page's XML.

@@ -326,12 +326,12 @@ test "a map's file may begin with a byte order mark" with scenarios {
   })
 }
 
-test "a map's pages have its file's name in place of the seed" with scenarios {
+test "a map's pages have its file's name and its check code in place of the seed" with scenarios {
   with_tool(() => {
     write_file("maps/a&b.txt", run_command("--seed 7 --height 8 --herders 4 --text").stdout)
     expect run_command("--map maps/a&b.txt --out p.svg --key k.svg") == CommandResult {}
-    expect read_file("p.svg") == golden_puzzle.replace("Seed 7", "Map a&amp;b.txt")
-    expect read_file("k.svg") == golden_key.replace("Seed 7", "Map a&amp;b.txt")
+    expect read_file("p.svg") == golden_puzzle.replace("Seed 7", "Map a&amp;b.txt · check E2F039BE")
+    expect read_file("k.svg") == golden_key.replace("Seed 7", "Map a&amp;b.txt · check E2F039BE")
   })
 }
 

@@ -1,23 +1,31 @@
 // A puzzle as plain text: its map's rows, its herders, and a line for each medal.
+import crc
 import ./field { Cell, Field, Grid, Ground }
 import ./maker { Herders, Side }
 import ./medals { Medal, awards_of, herder_names }
 import ./puzzle { Puzzle }
 
 pub fn write(puzzle: Puzzle) -> Text {
-  field = puzzle.best.field
-  var text = ""
-  for cell in 0..field.ground.size {
-    text.push(symbol_at(field, cell))
-    if field.grid.column(cell) == field.grid.width - 1 { text.push('\n') }
-  }
-
+  var text = rows_of(puzzle.best.field)
   text.add("herders {puzzle.allowed}\n")
   ties = puzzle.widest.size
   for award in awards_of(puzzle) {
     text.add("{award.medal.name} {award.pen.score()}: {herder_names(award.pen)}")
     if award.medal == :best and ties > 1 { text.add(" (one of {ties})") }
     text.push('\n')
+  }
+
+  text
+}
+
+// Tells a map from an edited one, so that a key can't pass for another puzzle's.
+pub fn check_code(field: Field) -> u32 { crc.crc32(0, rows_of(field)) }
+
+fn rows_of(field: Field) -> Text {
+  var text = ""
+  for cell in 0..field.ground.size {
+    text.push(symbol_at(field, cell))
+    if field.grid.column(cell) == field.grid.width - 1 { text.push('\n') }
   }
 
   text

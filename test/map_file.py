@@ -54,4 +54,4 @@ for name, shown in [
     subprocess.run(command, check=True, timeout=60)
     for page in ("puzzle", "key"):
         footer = ElementTree.parse(page).getroot()[-1].text
-        assert footer == f"Map {shown} · width 8 · height 8 · 5 herders", footer
+        assert footer == f"Map {shown} · check F0063795 · width 8 · height 8 · 5 herders", footer

@@ -357,6 +357,25 @@ test "an edited map's key can't pass for the old puzzle's" with scenarios {
   })
 }
 
+test "a map's footer has two lines, and a long name loses its middle" with scenarios {
+  (season, accent) = ("north-paddock-spring-edition-", "é")
+  rest = "check 7AA9CFCC · width 10 · height 10"
+  with_tool(() => {
+    expect footer_for("{season.repeat(5)}.txt", seed_7, "--round") == [
+      "Map north-paddock-spring-edition-n…h-paddock-spring-edition-.txt",
+      "{rest} · 5 herders · rounded",
+    ]
+    expect footer_for("{accent.repeat(56)}.txt", seed_7)
+      == ["Map {accent.repeat(56)}.txt", "{rest} · 5 herders"]
+    expect footer_for("{accent.repeat(57)}.txt", seed_7)
+      == ["Map {accent.repeat(30)}…{accent.repeat(25)}.txt", "{rest} · 5 herders"]
+
+    from_windows = seed_7.cut_text("herders").0.replace("\n", "\r\n")
+    expect footer_for("maps/w.txt", from_windows, "--herders 6")
+      == ["Map w.txt", "{rest} · 6 herders"]
+  })
+}
+
 test "a map that's refused says why, and nothing is written" with scenarios {
   (row, problem) = each(
     (".........\n...H....", "line 3: this row's length is 9, but on line 1 it's 8"),

@@ -16,6 +16,7 @@
 10. Without `--round`, every page and text is as it was before that option, byte for byte, but for the footer of an editor's own map.
 11. A run that can't save one of its two files leaves both as they were, and no new file, within the limits in README.md.
 12. For an editor's own map, a puzzle and its key have the same footer, and changing any one cell changes it.
+13. Whatever the map's file is called, the footer's second line is wholly on the page.
 
 ## Other rules
 

@@ -64,7 +64,8 @@ Move a rock in any text editor, or draw a new map. Then see its scores, and make
 - If several pens tie for best, its line ends like `(one of 3)`, and the key says so.
 - Good or better is left out if the map has no pen for it.
 - A map is refused if the herd is already shut in, or there are too few herders to close a pen.
-- Both footers have a check code, such as `check 7AA9CFCC`, so a key that's made after the map is edited doesn't match the old puzzle. It's the usual CRC-32, as zip has it, of the map's rows as `--text` prints them, each with its newline. The file's name, its other lines and the options don't change it, and the text doesn't show it.
+- Both footers have two lines, such as `Map paddock.txt` and `check 7AA9CFCC · width 10 · height 10 · 5 herders`. A name of more than 60 characters (code points) is shown as its first 30, `…` and its last 29.
+- The check code changes with the map, so a key that's made after an edit doesn't match the old puzzle. It's the usual CRC-32, as zip has it, of the map's rows as `--text` prints them, each with its newline. The file's name, its other lines and the options don't change it, and the text doesn't show it.
 - No output may go to the map's own file. Don't write `> paddock.txt`, since the shell empties the file before the program can refuse.
 
 ## Scores in fives

@@ -33,8 +33,10 @@ const random_seeds = 1_000_000
 const default_side = 10
 const default_herders = 5
 
-// Returns the puzzle, and what its footer calls it.
-fn from_seed(options: Options, max_maps: Size) -> (Puzzle, Text) {
+// What a footer calls its puzzle. A file's name gets a line of its own, since it may be very wide.
+type Source = seed(u64) | map(name: Text, check_code: u32)
+
+fn from_seed(options: Options, max_maps: Size) -> (Puzzle, Source) {
   recipe = Recipe {
     seed: options.seed else u64(Random.below(random_seeds)),
     width: options.width else default_side,
@@ -42,14 +44,13 @@ fn from_seed(options: Options, max_maps: Size) -> (Puzzle, Text) {
     herders: options.herders else default_herders,
   }
 
-  (maker.make(recipe, max_maps), "Seed {recipe.seed}")
+  (maker.make(recipe, max_maps), :seed(recipe.seed))
 }
 
-fn from_map(file: cli.File, herders: Herders?) -> (Puzzle, Text) {
+fn from_map(file: cli.File, herders: Herders?) -> (Puzzle, Source) {
   own = text_form.parse(io.read(file.path()))
   puzzle = Puzzle.as_drawn(own.field, herders else own.herders else default_herders)
-  code = Int(text_form.check_code(own.field)).hex(8).upper_ascii()
-  (puzzle, "Map {name_of(file)} · check {code}")
+  (puzzle, :map(name_of(file), text_form.check_code(own.field)))
 }
 
 // Leaves out the folders, and replaces any character that would break a page's XML.
@@ -63,10 +64,26 @@ fn name_of(file: cli.File) -> Text {
   name
 }
 
-fn footer_of(puzzle: Puzzle, source: Str, is_rounded: Bool) -> Text {
+fn shortened(name: Str) -> Text {
+  chars = name.char_list()
+  if chars.size <= 60 { return name }
+
+  var text = ""
+  for char in chars[..30] + ['…'] + chars.last_items(29) { text.push_char(char) }
+  text
+}
+
+fn footer_of(puzzle: Puzzle, source: Source, is_rounded: Bool) -> List<Text> {
   grid = puzzle.best.field.grid
   ending = if is_rounded { " · rounded" } else { "" }
-  "{source} · width {grid.width} · height {grid.height} · {puzzle.allowed} herders{ending}"
+  options = "width {grid.width} · height {grid.height} · {puzzle.allowed} herders{ending}"
+  match source {
+    :seed(seed) => ["Seed {seed} · {options}"]
+    :map(name, code) => [
+      "Map {shortened(name)}",
+      "check {Int(code).hex(8).upper_ascii()} · {options}",
+    ]
+  }
 }
 
 fn has_map_and_recipe(options: Options) -> Bool {

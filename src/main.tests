@@ -8,7 +8,7 @@ fn with_tool(scene: fn()) { scenarios.run(main, autostart: false, scene) }
 
 test "it prints the puzzle, or saves it with its key" with scenarios {
   puzzle = maker.make(Recipe { seed: 3, width: 9, height: 8, herders: 4 })
-  footer = "Seed 3 · width 9 · height 8 · 4 herders"
+  footer: List<Text> = ["Seed 3 · width 9 · height 8 · 4 herders"]
   page = pages.puzzle_page(puzzle, footer).text()
   options = "--seed 3 --width 9 --height 8 --herders 4"
   with_tool(() => {
@@ -327,11 +327,17 @@ test "a map's file may begin with a byte order mark" with scenarios {
 }
 
 test "a map's pages have its file's name and its check code in place of the seed" with scenarios {
+  style = `font-size="12" text-anchor="middle" fill="#5c6b52"`
+  seed_footer = "y=\"1154\" {style}>Seed 7"
+  map_footer = """
+    y="1139" {style}>Map a&amp;b.txt</text>
+    <text x="420" y="1154" {style}>check E2F039BE
+    """
   with_tool(() => {
     write_file("maps/a&b.txt", run_command("--seed 7 --height 8 --herders 4 --text").stdout)
     expect run_command("--map maps/a&b.txt --out p.svg --key k.svg") == CommandResult {}
-    expect read_file("p.svg") == golden_puzzle.replace("Seed 7", "Map a&amp;b.txt · check E2F039BE")
-    expect read_file("k.svg") == golden_key.replace("Seed 7", "Map a&amp;b.txt · check E2F039BE")
+    expect read_file("p.svg") == golden_puzzle.replace(seed_footer, map_footer)
+    expect read_file("k.svg") == golden_key.replace(seed_footer, map_footer)
   })
 }
 
@@ -351,9 +357,9 @@ fn footer_for(path: Str, map: Str, options: Str = "") -> List<Text> {
 test "an edited map's key can't pass for the old puzzle's" with scenarios {
   with_tool(() => {
     expect footer_for("m.txt", seed_7)
-      == ["Map m.txt · check 7AA9CFCC · width 10 · height 10 · 5 herders"]
+      == ["Map m.txt", "check 7AA9CFCC · width 10 · height 10 · 5 herders"]
     expect footer_for("m.txt", seed_7.replace(".#....#...", ".#........"))
-      == ["Map m.txt · check 1BF035F3 · width 10 · height 10 · 5 herders"]
+      == ["Map m.txt", "check 1BF035F3 · width 10 · height 10 · 5 herders"]
   })
 }
 

@@ -8,7 +8,7 @@ import ./puzzle { Puzzle }
 
 const badge_spacing = 175
 
-pub fn puzzle_page(puzzle: Puzzle, footer: Str) -> Html {
+pub fn puzzle_page(puzzle: Puzzle, footer: [Text]) -> Html {
   field = puzzle.best.field
   map: Html = "{picture.draw_field(field)}{picture.draw_labels(field.grid)}"
   awards = awards_of(puzzle)
@@ -33,7 +33,7 @@ pub fn puzzle_page(puzzle: Puzzle, footer: Str) -> Html {
   page("Close the Widest Pen", body, footer)
 }
 
-pub fn key_page(puzzle: Puzzle, footer: Str) -> Html {
+pub fn key_page(puzzle: Puzzle, footer: [Text]) -> Html {
   best = Award { medal: :best, pen: puzzle.best }
   lesser = awards_of(puzzle).filter(award => award.medal != :best)
   answer = if lesser.is_empty() { lone_answer(best) } else { top_answer(best) }
@@ -98,7 +98,7 @@ fn lesser_answer(award: Award, middle: Int) -> Html {
     """
 }
 
-fn page(title: Str, body: Html, footer: Str) -> Html {
+fn page(title: Str, body: Html, footer: [Text]) -> Html {
   """
     <svg xmlns="http://www.w3.org/2000/svg" width="210mm" height="297mm" viewBox="0 0 840 1188" font-family="Helvetica, Arial, sans-serif" fill="#26361f">
     <title>{title}</title>
@@ -106,10 +106,20 @@ fn page(title: Str, body: Html, footer: Str) -> Html {
     <rect width="840" height="1188" fill="#fff"/>
     <text x="420" y="80" font-size="44" font-weight="bold" text-anchor="middle" fill="#2f6b2f">{title}</text>
     {body}
-    <text x="420" y="1154" font-size="12" text-anchor="middle" fill="#5c6b52">{footer}</text>
-    </svg>
+    {footer_lines(footer)}</svg>
 
     """
+}
+
+// The last line is always in one place, and any others go above it.
+fn footer_lines(lines: [Text]) -> List<Html> {
+  List.filled_by(lines.size, at => {
+    y = 1154 - 15 * (lines.size - 1 - at)
+    """
+      <text x="420" y="{y}" font-size="12" text-anchor="middle" fill="#5c6b52">{lines[at]}</text>
+
+      """
+  })
 }
 
 // A square part of the page.

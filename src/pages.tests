@@ -12,8 +12,8 @@ test "playing the key's herders on the printed map gives each printed score" {
   recipe = Recipe { seed: u64(each(0..3)), width: each(9, 12), height: 10, herders: each(3, 6) }
   grid = Grid { width: recipe.width, height: recipe.height }
   puzzle = make(recipe)
-  question = puzzle_page(puzzle, "").text()
-  key = key_page(puzzle, "").text()
+  question = puzzle_page(puzzle, []).text()
+  key = key_page(puzzle, []).text()
   field = field_in(question, grid)
 
   [_, best, good, better] =
@@ -39,7 +39,7 @@ test "playing the key's herders on the printed map gives each printed score" {
 
 test "the puzzle shows how many herders there are, but not where they go" {
   puzzle = make(Recipe { seed: 1, width: 8, height: 8, herders: 4 })
-  svg = puzzle_page(puzzle, "").text()
+  svg = puzzle_page(puzzle, []).text()
   (above, some(row)) = svg.cut_text("<g class='team'") else panic("the page has a team")
   expect above.contains("up to 4 herders") and row.count("#herder") == 4
   expect not above.contains("#herder") and shaded_in(svg, puzzle.best.field.grid) == []
@@ -48,7 +48,7 @@ test "the puzzle shows how many herders there are, but not where they go" {
 test "the key's words agree with its own maps" {
   recipe = Recipe { seed: 4, width: each(8, 16), height: 11, herders: each(3, 6) }
   grid = Grid { width: recipe.width, height: recipe.height }
-  key = key_page(make(recipe), "").text()
+  key = key_page(make(recipe), []).text()
   [opening, best, good, better] =
     key.split_text(`<g class="map"`).list() else panic("the key has three maps")
 
@@ -79,7 +79,7 @@ test "the key's words agree with its own maps" {
 
 test "the puzzle states the rules, labels its map and names its scores, and says no more" {
   puzzle = make(Recipe { seed: 0, width: 8, height: 8, herders: 3 })
-  texts = texts_in(puzzle_page(puzzle, "Footer").text())
+  texts = texts_in(puzzle_page(puzzle, ["Footer"]).text())
   expect texts[..5] == [
     "Close the Widest Pen",
     "The bison walk across, up or down, never diagonally, and never over rocks or water.",
@@ -100,7 +100,7 @@ test "a page shows just the medals that its puzzle has, with no gap for the othe
   )
   field = sketch(rows)
   puzzle = Puzzle.as_drawn(field, 3)
-  (question, key) = (puzzle_page(puzzle, "").text(), key_page(puzzle, "").text())
+  (question, key) = (puzzle_page(puzzle, []).text(), key_page(puzzle, []).text())
   expect offsets(question, `<g transform="translate(`) == badges
   expect offsets(key, `<g class="map" transform="translate(`) == frames
   expect question.contains("up to 3 herders") and question.count("'#herder'") == 3
@@ -124,7 +124,7 @@ fn offsets(svg: Str, opening: Str) -> Text {
 
 test "the key says how many pens tie" {
   puzzle = Puzzle.as_drawn(sketch(".....\n.....\n..H..\n.....\n....."), 6)
-  expect texts_in(key_page(puzzle, "").text())[1..3] == [
+  expect texts_in(key_page(puzzle, []).text())[1..3] == [
     "No pen with 6 herders holds more than these 2 squares. The bison stand on number 1.",
     "4 pens get this score, and this is one of them.",
   ]
@@ -132,6 +132,6 @@ test "the key says how many pens tie" {
 
 test "the key's words fit a pen of one square" {
   puzzle = Puzzle.as_drawn(sketch("...\n.H.\n..."), 5)
-  expect texts_in(key_page(puzzle, "").text())[1..3]
+  expect texts_in(key_page(puzzle, []).text())[1..3]
     == ["No pen with 5 herders holds more than the 1 square that the bison stand on.", "A"]
 }

@@ -53,5 +53,5 @@ for name, shown in [
     command = [os.environ["PROGRAM"], "--map", b"here/" + name, "--out", "puzzle", "--key", "key"]
     subprocess.run(command, check=True, timeout=60)
     for page in ("puzzle", "key"):
-        footer = ElementTree.parse(page).getroot()[-1].text
-        assert footer == f"Map {shown} · check F0063795 · width 8 · height 8 · 5 herders", footer
+        footer = [line.text for line in ElementTree.parse(page).getroot()[-2:]]
+        assert footer == [f"Map {shown}", "check F0063795 · width 8 · height 8 · 5 herders"], footer

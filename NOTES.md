@@ -1,7 +1,7 @@
 # Notes
 
 ## Open questions about the spec
-- **What should `--round` do when no pen scores the nearest multiple of 5?** The ticket asks for that score, but rule 4 forbids printing one that can't be achieved. Taken as the nearest multiple in the medal's range that does have a pen, however far off it is. If none has, the medal keeps its score and its pen. The other choice is to keep the score as soon as the nearest multiple fails.
+None.
 
 ## Rules that must always hold
 1. With the herders where the key or the text puts them, the herd has no route to the edge.
@@ -17,6 +17,7 @@
 11. A run that can't save one of its two files leaves both as they were, and no new file, within the limits in README.md.
 12. For an editor's own map, a puzzle and its key have the same footer, and changing any one cell changes it.
 13. Whatever the map's file is called, the footer's second line is wholly on the page.
+14. With `--round`, a good or better medal takes the nearest multiple of 5 in its range that has a pen, however far off, or else keeps its score.
 
 ## Other rules
 
@@ -48,8 +49,8 @@
 - If the herd is shut in with no herders, or the allowed herders can't close a pen, the command writes nothing and exits with 1. In the second case it gives the fewest that could.
 
 ### With `--round`
-- Good and better each become the multiple of 5 that's nearest their usual score, among those in their range that a pen achieves. That pen keeps to the allowed herders, needs each one that it shows, and is the same on every run.
-- A medal keeps its score and its pen if there's no such multiple, or its score is one already.
+- A rounded medal's pen keeps to the allowed herders, needs each one that it shows, and is the same on every run.
+- A medal keeps its score and its pen if no multiple in its range has such a pen, or its score is one already.
 - Both footers end with ` · rounded`, even if no score changed.
 - A rounded text, given back to `--map` with `--round`, gives the same text.
 

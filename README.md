@@ -76,7 +76,7 @@ For readers who count in fives, add `--round` to a seed or to your own map:
 
 Good becomes the nearest multiple of 5 that's 30% to 60% of the best, and better the nearest that's 65% to 90%. The best isn't rounded. So 14, 28 and 32 become 15, 25 and 32, on both pages and in the text.
 
-- A multiple is passed over if no pen that needs each of its herders has just that score.
+- A multiple is passed over if no pen that needs each of its herders has just that score. The next nearest is then taken, however far off it is.
 - A medal keeps its score and its pen if no multiple is left, or its score is one already. So some scores stay unrounded, mostly with few herders. If that matters, try another seed.
 - Both footers end with ` · rounded`. To make such a puzzle's key later, give `--round` again.
 

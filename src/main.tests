@@ -466,11 +466,51 @@ const rounded_9 = """
 
   """
 
+// Good is usually 17, and no pen scores 15.
+const rounded_88 = """
+  ~~##~~....
+  ~#..~~....
+  ~#....#...
+  ~....H#...
+  ~~#..#.#..
+  .#........
+  ..#.#.#..#
+  ...#......
+  ....#.#..#
+  ..........
+  herders 4
+  good 10: E4, D5
+  better 20: H6, F7
+  best 29: I6, I8, H9, F10
+
+  """
+
+// No multiple of 5 in either range has a pen.
+const rounded_2 = """
+  ~~~#....#.
+  ~~#.#.....
+  ~~...##...
+  ~~..#.H#..
+  ~~....#...
+  ~~#....#..
+  #...#.....
+  #..#......
+  #~~....#..
+  ~~~~~.#...
+  herders 3
+  good 19: F6
+  better 23: H7, F8, G8
+  best 32: I7, I8, F10
+
+  """
+
 test "a seed's scores are rounded, and its text comes back the same" with scenarios {
   (options, text) = each(
     ("--seed 28", rounded_28),
     ("--seed 41 --width 8 --height 8 --herders 3", rounded_41),
     ("--seed 9 --width 8 --height 8 --herders 3", rounded_9),
+    ("--seed 88 --herders 4", rounded_88),
+    ("--seed 2 --herders 3", rounded_2),
   )
   with_tool(() => {
     expect run_command("{options} --round --text") == CommandResult { stdout: text }

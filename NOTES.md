@@ -11,7 +11,7 @@ None.
 5. The key shades just the cells that the herd can walk to, on the same map as the puzzle.
 6. The same seed and options always make the same pages, byte for byte, in later versions too.
 7. If the command exits with 0, each page was written whole, to a place of its own.
-8. The file that `--map` names is never changed.
+8. The file that `--map` names is never changed. A file whose text is piped in isn't covered.
 9. `--round` never changes the map, the allowed herders, the best pen, its count of ties, or which medals there are.
 10. Without `--round`, every page and text is as it was before that option, byte for byte, but for the footer of an editor's own map.
 11. A run that can't save one of its two files leaves both as they were, and no new file, within the limits in README.md.

@@ -4,6 +4,8 @@ Makes an enclosure puzzle for an activity book. A herd of bison stands on a map 
 
 The puzzle is an A4 page of SVG, with good, better and best scores to aim for. Its key is a second page, which shades and counts the widest pen, and shows a pen for each lesser score.
 
+Print the pages on A4 paper. On US Letter, Chromium prints the footer on a second sheet.
+
 ## Running it
 
     stet build
@@ -21,7 +23,7 @@ The puzzle is an A4 page of SVG, with good, better and best scores to aim for. I
 | `-o`, `--out FILE` | Where to save the puzzle | standard output |
 | `-k`, `--key FILE` | Where to save the key | no key |
 
-The foot of each page gives its seed and options, so you can make a puzzle's key later. The largest puzzles take up to about half a second. The exit code is 2 for a wrong option, and 1 if a page can't be written, a map is refused or a seed makes no puzzle. If the reader of standard output has gone, it's 141.
+The foot of each page gives its seed and options, so you can make a puzzle's key later. The largest puzzles take up to about a second. The exit code is 2 for a wrong option, and 1 if a page can't be written, a map is refused or a seed makes no puzzle. If the reader of standard output has gone, it's 141.
 
 ## When a save fails
 
@@ -67,6 +69,7 @@ Move a rock in any text editor, or draw a new map. Then see its scores, and make
 - Both footers have two lines, such as `Map paddock.txt` and `check 7AA9CFCC · width 10 · height 10 · 5 herders`. A name of more than 60 characters (code points) is shown as its first 30, `…` and its last 29.
 - The check code changes with the map, so a key that's made after an edit doesn't match the old puzzle. It's the usual CRC-32, as zip has it, of the map's rows as `--text` prints them, each with its newline. The file's name, its other lines and the options don't change it, and the text doesn't show it.
 - No output may go to the map's own file. Don't write `> paddock.txt`, since the shell empties the file before the program can refuse.
+- A map that's piped in isn't protected, since a pipe doesn't tell where its text came from. `cat paddock.txt | tmp/main --map /dev/stdin -o paddock.txt` replaces the map with its page, so name the file with `--map`.
 
 ## Scores in fives
 
@@ -120,6 +123,7 @@ The search for the best pen, with its route finder, is proved throughout and res
 - **That your map is answered within 10 seconds, and without a panic.** The slowest map that a search for hard ones turned up takes about a third of a second, or about a second with `--round`. That rounding a seed's puzzle can't panic is only tested too.
 - **That a map's file is read as drawn,** and that a tie between pens of as many herders goes by reading order.
 - **That the pages and the text show the puzzle truly.** The tests read back the rocks, ponds, shading, labels, scores and sentences, and replay the key's herders on that map. Colors and the full layout are only compared with one pair of pages that was checked by eye.
+- **That a map's puzzle and key have the same footer, which changes with any one cell and shows all its options.** The tests change each cell of a map in turn, compare each check code with zlib's, and try the longest and widest names.
 - **The command line,** and how it saves files. That a failed run leaves both files as they were is tried with missing folders, read-only files, links, closed pipes and a disk that fills up. Scripts send the pages to files and pipes, and aim them at the map's file, by name, link, descriptor and standard output.
 
 The tests also compare the search and its ties with trying every placement on small maps.

@@ -106,6 +106,7 @@ For a seed's puzzle:
 For your own map:
 - The puzzle has that very map, and offers all the allowed herders.
 - If it says that the herd is shut in, or gives the fewest herders that could close a pen, that's true. A herd that's shut in never gets a puzzle.
+- Changing the ground of any one cell changes the check code's number. Writing that number in the footers is only tested.
 - A page or text is only written after a check finds that it won't go to the map's file. That the check is right is only tested.
 
 With `--round`:
@@ -123,7 +124,7 @@ The search for the best pen, with its route finder, is proved throughout and res
 - **That your map is answered within 10 seconds, and without a panic.** The slowest map that a search for hard ones turned up takes about a third of a second, or about a second with `--round`. That rounding a seed's puzzle can't panic is only tested too.
 - **That a map's file is read as drawn,** and that a tie between pens of as many herders goes by reading order.
 - **That the pages and the text show the puzzle truly.** The tests read back the rocks, ponds, shading, labels, scores and sentences, and replay the key's herders on that map. Colors and the full layout are only compared with one pair of pages that was checked by eye.
-- **That a map's puzzle and key have the same footer, which changes with any one cell and shows all its options.** The tests change each cell of a map in turn, compare each check code with zlib's, and try the longest and widest names.
+- **That a map's puzzle and key have the same footer, which shows its check code and all its options.** The tests change each cell of a map in turn, compare each check code with zlib's, and try the longest and widest names.
 - **The command line,** and how it saves files. That a failed run leaves both files as they were is tried with missing folders, read-only files, links, closed pipes and a disk that fills up. Scripts send the pages to files and pipes, and aim them at the map's file, by name, link, descriptor and standard output.
 
 The tests also compare the search and its ties with trying every placement on small maps.

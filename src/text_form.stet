@@ -1,4 +1,6 @@
 // A puzzle as plain text: its map's rows, its herders, and a line for each medal.
+part proofs/text_form
+
 import crc
 import ./field { Cell, Field, Grid, Ground }
 import ./maker { Herders, Side }
@@ -22,8 +24,12 @@ pub fn write(puzzle: Puzzle) -> Text {
 pub fn check_code(field: Field) -> u32 { crc.crc32(0, rows_of(field)) }
 
 fn rows_of(field: Field) -> Text {
+  claim result.bytes == printed(field, field.ground.size)
+
   var text = ""
   for cell in 0..field.ground.size {
+    invariant text.bytes == printed(field, cell)
+
     text.push(symbol_at(field, cell))
     if field.grid.column(cell) == field.grid.width - 1 { text.push('\n') }
   }

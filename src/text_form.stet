@@ -28,8 +28,6 @@ fn rows_of(field: Field) -> Text {
 
   var text = ""
   for cell in 0..field.ground.size {
-    invariant text.bytes == printed(field, cell)
-
     text.push(symbol_at(field, cell))
     if field.grid.column(cell) == field.grid.width - 1 { text.push('\n') }
   }

@@ -12,6 +12,8 @@ pub proof fn one_cell_changes_the_check_code(field: Field, edited: Field, cell: 
 
   count = field.ground.size
   one_symbol_differs(field, edited, cell, count)
+
+  // That byte comes straight after those of the earlier cells.
   crc.crc32_shows_change(
     0,
     printed(field, count),

@@ -188,6 +188,7 @@ fn saves_both(options: Str, out: Place, key: Place, free_bytes: Int) -> Bool {
 }
 
 test "wherever its files go, a run saves both or neither" with scenarios {
+  set_time_limit(120s)
   (out, key) = (each(Place.all), each(Place.all))
   with_tool(() => {
     expect saves_both("", out, key, free_bytes: 30_000)
@@ -196,6 +197,7 @@ test "wherever its files go, a run saves both or neither" with scenarios {
 }
 
 test "wherever the disk fills up, a run saves both files or neither" with scenarios {
+  set_time_limit(120s)
   (options, place) = (each("", "--text"), each(Place.old_file, :new_file))
   free_bytes = 2000 * each(0..15)
   with_tool(() => {

@@ -23,7 +23,7 @@ Print the pages on A4 paper. On US Letter, Chromium prints the footer on a secon
 | `-o`, `--out FILE` | Where to save the puzzle | standard output |
 | `-k`, `--key FILE` | Where to save the key | no key |
 
-The foot of each page gives its seed and options, so you can make a puzzle's key later. The largest puzzles take up to about a second. The exit code is 2 for a wrong option, and 1 if a page can't be written, a map is refused or a seed makes no puzzle. If the reader of standard output has gone, it's 141.
+The foot of each page gives its seed and options, so you can make a puzzle's key later. The largest puzzles take up to a second or two. The exit code is 2 for a wrong option, and 1 if a page can't be written, a map is refused or a seed makes no puzzle. If the reader of standard output has gone, it's 141.
 
 ## When a save fails
 

@@ -5,6 +5,7 @@ import cli
 import file_changes
 import file_details
 import io
+import ./footer { Source, footer_of }
 import ./maker { Herders, Recipe, Side }
 import ./pages
 import ./puzzle { Puzzle }
@@ -33,9 +34,6 @@ const random_seeds = 1_000_000
 const default_side = 10
 const default_herders = 5
 
-// What a footer calls its puzzle. A file's name gets a line of its own, since it may be very wide.
-type Source = seed(u64) | map(name: Text, check_code: u32)
-
 fn from_seed(options: Options, max_maps: Size) -> (Puzzle, Source) {
   recipe = Recipe {
     seed: options.seed else u64(Random.below(random_seeds)),
@@ -50,40 +48,7 @@ fn from_seed(options: Options, max_maps: Size) -> (Puzzle, Source) {
 fn from_map(file: cli.File, herders: Herders?) -> (Puzzle, Source) {
   own = text_form.parse(io.read(file.path()))
   puzzle = Puzzle.as_drawn(own.field, herders else own.herders else default_herders)
-  (puzzle, :map(name_of(file), text_form.check_code(own.field)))
-}
-
-// Leaves out the folders, and replaces any character that would break a page's XML.
-fn name_of(file: cli.File) -> Text {
-  var name = ""
-  for char in (file.text().cut_last('/').1 else file.text()).chars {
-    is_unfit = char.is_unsafe_to_print() or char is '\u{fffe}' | '\u{ffff}'
-    name.push_char(if is_unfit { '\u{fffd}' } else { char })
-  }
-
-  name
-}
-
-fn shortened(name: Str) -> Text {
-  chars = name.char_list()
-  if chars.size <= 60 { return name }
-
-  var text = ""
-  for char in chars[..30] + ['…'] + chars.last_items(29) { text.push_char(char) }
-  text
-}
-
-fn footer_of(puzzle: Puzzle, source: Source, is_rounded: Bool) -> List<Text> {
-  grid = puzzle.best.field.grid
-  ending = if is_rounded { " · rounded" } else { "" }
-  options = "width {grid.width} · height {grid.height} · {puzzle.allowed} herders{ending}"
-  match source {
-    :seed(seed) => ["Seed {seed} · {options}"]
-    :map(name, code) => [
-      "Map {shortened(name)}",
-      "check {Int(code).hex(8).upper_ascii()} · {options}",
-    ]
-  }
+  (puzzle, :map(file.text(), text_form.check_code(own.field)))
 }
 
 fn has_map_and_recipe(options: Options) -> Bool {

@@ -72,10 +72,11 @@ test "a number that's out of range is refused" with scenarios {
 }
 
 test "the puzzle can't be saved over its key" with scenarios {
+  seed = each("", "--seed 7")
   with_tool(() => {
-    result = run_command("--out a.svg --key ./a.svg")
+    result = run_command("{seed} --out a.svg --key ./a.svg")
     expect result.exit_code == 2 and result.stderr.contains("can't go to the same file")
-    expect read_file("a.svg") is none
+    expect result.stdout == "" and read_file("a.svg") is none
   })
 }
 
@@ -307,6 +308,16 @@ test "an editor's map gets the medals that it has, and its count of ties" with s
   })
 }
 
+const lanes = "###.####\n........\n###H####\n........\n########\n########\n########\n########\n"
+
+test "of pens that tie for best, the one with the fewest herders is shown" with scenarios {
+  map = "{lanes}herders 4\n"
+  medals = "good 3: D1, B2, E2, D4\nbetter 5: D1, A2, F2, D4\nbest 7: D2, A4, H4 (one of 2)\n"
+  with_tool(() => {
+    expect run_on(map, "--text") == CommandResult { stdout: map + medals }
+  })
+}
+
 const corner = """
   .........
   .........
@@ -402,9 +413,31 @@ test "a map that's refused says why, and nothing is written" with scenarios {
   })
 }
 
+const closed = "........\n........\n...#....\n..#H~...\n...#....\n........\n........\n........\n"
+
+test "a herd that's shut in gets no text" with scenarios {
+  with_tool(() => {
+    expect run_on(closed, "--text") == CommandResult {
+      exit_code: 1,
+      stderr: "widest-pen: the herd is already shut in, with no herders\n",
+    }
+  })
+}
+
+test "a bad herders line is refused despite --herders, and ignored lines are counted"
+    with scenarios {
+  with_tool(() => {
+    expect run_on("\n{meadow}best 99: A1\nherders 9\n", "--herders 6 --text") == CommandResult {
+      exit_code: 1,
+      stderr: "widest-pen: line 11: expected `herders N`, where N is from 3 to 8\n",
+    }
+  })
+}
+
 test "a map can't have a seed or a size, or be an output" with scenarios {
   options = each(
     "--seed 7 --key other.svg",
+    "--width 8",
     "--width 10",
     "--height 10",
     "--key ./map.txt",
@@ -517,6 +550,17 @@ test "a seed's scores are rounded, and its text comes back the same" with scenar
   with_tool(() => {
     expect run_command("{options} --round --text") == CommandResult { stdout: text }
     expect run_on(text, "--round --text") == CommandResult { stdout: text }
+  })
+}
+
+test "a rounded text, given back without --round, gets the usual scores" with scenarios {
+  rounded_7 = seed_7.replace(
+    "good 14: E6, E7, F8, H8, E10\nbetter 28: F2, I7, H8, E10",
+    "good 15: E6, F7, G8, E10\nbetter 25: F5, G5, J7, I8, E10",
+  )
+  with_tool(() => {
+    expect run_command("--seed 7 --round --text") == CommandResult { stdout: rounded_7 }
+    expect run_on(rounded_7, "--text") == CommandResult { stdout: seed_7 }
   })
 }
 

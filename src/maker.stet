@@ -4,8 +4,9 @@ part proofs/maker
 import random { Rng }
 import ./field { Cell, Field, Grid, Ground }
 import ./pen { can_reach, roam }
-import ./puzzle { Puzzle, has_one_answer, points }
+import ./puzzle { Puzzle, has_medals_in_range, has_one_answer, points }
 import ./search { find_pens }
+import ./shares { better_share, good_share }
 
 pub type Side = Int where 8 <= it <= 16
 pub type Herders = Int where 3 <= it <= 8
@@ -17,13 +18,11 @@ pub data Recipe { seed: u64, width: Side, height: Side, herders: Herders }
 // that a slip there breaks a proof.
 pub spec fn has_fair_scores(puzzle: Puzzle) -> Bool {
   field = puzzle.best.field
-  best = points(puzzle.best)
-  5 * best >= field.ground.size
+  5 * points(puzzle.best) >= field.ground.size
     and 2 * puzzle.best.herders.count(cell => field.grid.is_edge(cell)) <= puzzle.best.herders.size
-    and puzzle.good is some(good)
-    and 3 * best <= 10 * points(good) <= 6 * best
-    and puzzle.better is some(better)
-    and 13 * best <= 20 * points(better) <= 18 * best
+    and puzzle.good is not none
+    and puzzle.better is not none
+    and has_medals_in_range(puzzle)
 }
 
 pub spec fn has_enough_grass(field: Field) -> Bool {
@@ -106,7 +105,9 @@ fn develop(edit rng: Rng, take start: Field, herders: Herders) -> Puzzle? {
     invariant has_no_pockets(field)
     decreases grass_count(field)
 
-    if Puzzle.of(field, herders) is some(puzzle) and is_worthwhile(puzzle) { return puzzle }
+    if Puzzle.with_one_answer(field, herders) is some(puzzle) and is_worthwhile(puzzle) {
+      return puzzle
+    }
 
     pens = find_pens(field, herders + 1)
     wider = try pens.max_by(pen => pen.score())
@@ -131,8 +132,8 @@ fn is_worthwhile(puzzle: Puzzle) -> Bool {
   on_edge = puzzle.best.herders.count(cell => grid.is_edge(cell))
   best * 5 >= grid.width * grid.height
     and on_edge * 2 <= puzzle.allowed
-    and 30 * best <= 100 * good <= 60 * best
-    and 65 * best <= 100 * better <= 90 * best
+    and good_share.allows(good, best)
+    and better_share.allows(better, best)
 }
 
 const cells_per_pond = 40

@@ -5,6 +5,7 @@ import ./fences { Wanted }
 import ./field { Cell, Field }
 import ./pen { Pen, Walk, can_reach, covers, is_answer, is_walk_to, score_of }
 import ./search { are_different, find_pens, is_fewest, routes_from_herd }
+import ./shares { Share, better_share, good_share }
 
 pub type Puzzle {
   pub readonly allowed: Size,
@@ -85,8 +86,9 @@ pub spec fn needs_every_herder(pen: Pen) -> Bool {
   }
 }
 
-// Returns none unless the map has one widest pen, which takes every herder, and two lesser scores.
-pub fn Puzzle.of(field: Field, allowed: Size) -> Puzzle? {
+// The maker can try another map, so this is stricter than `Puzzle.as_drawn`. It returns none unless
+// the map has one widest pen, which takes every herder, and two lesser scores.
+pub fn Puzzle.with_one_answer(field: Field, allowed: Size) -> Puzzle? {
   claim if result is some(puzzle) { puzzle.best.field == field and puzzle.allowed == allowed }
   claim if result is some(puzzle) {
     has_one_answer(puzzle) and puzzle.good is not none and puzzle.better is not none
@@ -102,8 +104,8 @@ pub fn Puzzle.of(field: Field, allowed: Size) -> Puzzle? {
   proof every_tie_is_listed(best, allowed, pens, widest)
 
   lesser = pens.filter(pen => pen.score() < top and not has_idle_herder(pen))
-  better = try nearest(lesser, top * 3 / 4)
-  good = try nearest(lesser.filter(pen => pen.score() < better.score()), top / 2)
+  better = try nearest(lesser, better_share.aim(top))
+  good = try nearest(lesser.filter(pen => pen.score() < better.score()), good_share.aim(top))
   Puzzle { allowed, good, better, best, widest }
 }
 
@@ -154,16 +156,8 @@ fn break_tie(pens: [Pen]) -> Pen {
   pens.min_by(pen => (pen.herders.size, pen.herders.sorted())) else panic("there's a pen")
 }
 
-// In percent of the best score.
-data Share { least: Size, ideal: Size, most: Size } where most < 100
-
-const good_share = Share { least: 30, ideal: 50, most: 60 }
-const better_share = Share { least: 65, ideal: 75, most: 90 }
-
-// Returns the lowest and the highest score that the medal may have.
-fn Share.bounds(self, top: Size) -> (Int, Int) { ((@least * top).ceil_div(100), @most * top / 100) }
-
-// The search's pens come first, chosen as in `Puzzle.of`, so that a seed's map keeps its medals.
+// The search's pens come first, chosen as in `Puzzle.with_one_answer`, so that a seed's map keeps
+// its medals.
 fn lesser_pen(best: Pen, allowed: Size, pens: [Pen], share: Share) -> Pen? {
   proved require every pen in pens { pen.field == best.field and pen.herders.size <= allowed }
   claim if result is some(pen) {
@@ -175,7 +169,7 @@ fn lesser_pen(best: Pen, allowed: Size, pens: [Pen], share: Share) -> Pen? {
   proof the_herd_scores(best)
   (low, high) = share.bounds(top)
   fitting = pens.filter(pen => low <= pen.score() <= high and not has_idle_herder(pen))
-  nearest(fitting, share.ideal * top / 100)
+  nearest(fitting, share.aim(top))
     else fences.find_pen(Wanted { field: best.field, allowed, low, high })
 }
 

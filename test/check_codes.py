@@ -1,24 +1,16 @@
 #!/usr/bin/env python3
 """Checks that a footer tells a map from every other, and that its code is the one zip would give."""
-import os
 import random
 import re
-import subprocess
 import zlib
 from pathlib import Path
-from xml.etree import ElementTree
+
+from helpers import footer_for
 
 
-def footer_in(page):
-    return " · ".join(line.text for line in ElementTree.parse(page).findall("*[@font-size='12']"))
-
-
-def footer_for(text, name="map", options=""):
+def footer_for_text(text, name="map", options=""):
     Path(name).write_bytes(text.encode())
-    arguments = f"--map {name} --out puzzle --key key {options}".split()
-    subprocess.run([os.environ["PROGRAM"], *arguments], check=True, timeout=60)
-    assert footer_in("puzzle") == footer_in("key"), text
-    return footer_in("key")
+    return " · ".join(footer_for(name, options))
 
 
 def code_in(footer):
@@ -48,7 +40,7 @@ maps = {
     if drawn[at] in ".#~"
 }
 maps |= {draw_map(rng, width, height) for width in (8, 9, 16) for height in (8, 9, 16)}
-footers = {rows: footer_for(rows) for rows in maps}
+footers = {rows: footer_for_text(rows) for rows in maps}
 assert len(set(footers.values())) == len(maps), "two maps have the same footer"
 assert any(code_in(footer).startswith("0") for footer in footers.values())
 for rows, footer in footers.items():
@@ -61,4 +53,5 @@ for text in [
     f"\ufeff{drawn}herders 7\nbest 99: A1\n",
 ]:
     for name, options in [("map", "--herders 4"), ("other.txt", "--round")]:
-        assert code_in(footer_for(text, name, options)) == code_in(footers[drawn]), (text, options)
+        footer = footer_for_text(text, name, options)
+        assert code_in(footer) == code_in(footers[drawn]), (text, options)

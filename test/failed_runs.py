@@ -1,16 +1,15 @@
 #!/usr/bin/env python3
 """Makes one output fail in each way that takes a real machine, and checks that no file changes."""
 import itertools
-import os
-import subprocess
-import tempfile
-from pathlib import Path
 
-# Descriptor 7 is a pipe whose reader has gone.
+from helpers import run_in_shell
+
 SETUP = """
     mkdir pages; echo puzzle > pages/old; echo key > old; echo key > linked
     ln -s linked link; ln -s unmade loose-link; ln -s . here; ln -s /dev/stdout to-stdout
 """
+
+# Descriptor 7 is a pipe whose reader has gone.
 CLOSED_PIPE = "exec 7> >(true); wait $!"
 
 KEYS = ["old", "new", "link", "loose-link", "here/old", '"$PWD"/old']
@@ -29,24 +28,11 @@ BAD_PUZZLES = [
 ]
 
 
-def files_in(folder):
-    return {
-        path: os.readlink(path) if path.is_symlink() else path.read_bytes()
-        for pattern in ("*", "pages/*")
-        for path in Path(folder).glob(pattern)
-        if not path.is_dir()
-    }
-
-
 def check(arguments, code, message, limit=""):
-    with tempfile.TemporaryDirectory() as folder:
-        subprocess.run(["bash", "-ec", SETUP], cwd=folder, check=True)
-        before = files_in(folder)
-        command = ["bash", "-c", f'{CLOSED_PIPE}\n{limit}\n"$PROGRAM" --seed 1 {arguments}; exit']
-        result = subprocess.run(command, cwd=folder, capture_output=True, text=True, timeout=60)
-        said = f"widest-pen: {message}\n" if message else ""
-        assert (result.returncode, result.stdout, result.stderr) == (code, "", said), result
-        assert files_in(folder) == before, f"a file has changed after {arguments}"
+    result = run_in_shell(f"--seed 1 {arguments}", SETUP, prelude=f"{CLOSED_PIPE}\n{limit}")
+    said = f"widest-pen: {message}\n" if message else ""
+    assert (result.code, result.stdout, result.stderr) == (code, "", said), result
+    assert result.files_after == result.files_before, f"a file has changed after {arguments}"
 
 
 for key, (puzzle, code, message) in itertools.product(KEYS, BAD_PUZZLES):

@@ -1,12 +1,13 @@
 #!/usr/bin/env python3
-"""Checks that whatever a map's file is called, its pages show how to make them again."""
+"""Whatever a map's file is called, its pages have to be well-formed, with a footer that fits."""
 import os
 import random
-import subprocess
 from pathlib import Path
-from xml.etree import ElementTree
 
-WIDTH, HEIGHT, TYPE_SIZE = 840, 1188, 12
+from helpers import FOOTER_TYPE_SIZE as TYPE_SIZE
+from helpers import MEADOW, footer_for, footer_in, pages_for
+
+WIDTH, HEIGHT = 840, 1188
 
 # The largest map has the longest footer. Its key has small maps just above it.
 ROWS = "................\n" * 7 + ".......H........\n" + "................\n" * 8
@@ -19,10 +20,8 @@ names += ["".join(rng.choices("aW.<é牛א🦬\u0301", k=rng.randrange(50, 80)))
 
 for name in names:
     Path(name).write_text(ROWS)
-    arguments = ["--map", name, *"--herders 8 --round --out puzzle --key key".split()]
-    subprocess.run([os.environ["PROGRAM"], *arguments], check=True, timeout=60)
-    for page in (ElementTree.parse("puzzle"), ElementTree.parse("key")):
-        lines = page.findall(f"*[@font-size='{TYPE_SIZE}']")
+    for page in pages_for(name, "--herders 8 --round"):
+        lines = footer_in(page)
 
         # None of these characters is wider than the type's size, in any font.
         last = lines[-1]
@@ -38,3 +37,14 @@ for name in names:
         above = max(int(text.get("y")) for text in others)
         heights = [above, *(int(line.get("y")) for line in lines), HEIGHT]
         assert all(low - high >= 1.25 * TYPE_SIZE for high, low in zip(heights, heights[1:])), heights
+
+# Whatever the file is called, its pages are well-formed XML.
+os.symlink(".", "here")
+for name, shown in [
+    ("é <&> 'x'".encode(), "é <&> 'x'"),
+    (b"a\x01\n\xef\xbf\xbf", "a\ufffd\ufffd\ufffd"),
+    (b"caf\xe9", "caf\ufffd"),
+]:
+    Path(os.fsdecode(name)).write_text(MEADOW)
+    footer = footer_for(b"here/" + name)
+    assert footer == [f"Map {shown}", "check F0063795 · width 8 · height 8 · 5 herders"], footer

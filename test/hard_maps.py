@@ -1,8 +1,8 @@
 #!/usr/bin/env python3
 """Gives the hardest maps 10 seconds each. Their answers came from a separate solver."""
-import os
-import subprocess
 from pathlib import Path
+
+from helpers import run
 
 # Millions of pens, since each lane can be closed anywhere.
 LANES = """
@@ -108,8 +108,7 @@ NO_FIVES = """
 def medal_lines(drawing, options=""):
     Path("map").write_text("\n".join(drawing.split()))
     arguments = f"--map map --herders 8 --text --key key.svg {options}".split()
-    text = subprocess.check_output([os.environ["PROGRAM"], *arguments], text=True, timeout=10)
-    lines = text.splitlines()
+    lines = run(*arguments, timeout=10).decode().splitlines()
     assert lines[:17] == [*drawing.split(), "herders 8"], lines
     return lines[17:]
 

@@ -1,25 +1,14 @@
 #!/usr/bin/env python3
 """Aims each output at the map's file, by a real shell's links and redirections."""
-import os
-import subprocess
-from pathlib import Path
-from xml.etree import ElementTree
+from helpers import MEADOW, run_in_shell
 
-MEADOW = b"........\n" * 3 + b"...H....\n" + b"........\n" * 4
-
-Path("map").write_bytes(MEADOW)
-os.symlink("map", "soft")
-os.link("map", "hard")
-os.symlink(".", "here")
-FILES = sorted(os.listdir())
+SETUP = f"printf '{MEADOW}' > map; ln -s map soft; ln map hard; ln -s . here"
 
 
 def refused(arguments, code, message):
-    command = ["bash", "-c", f'"$PROGRAM" {arguments}']
-    result = subprocess.run(command, capture_output=True, text=True, timeout=60)
-    assert (result.returncode, result.stdout) == (code, "") and message in result.stderr, result
-    assert sorted(os.listdir()) == FILES, arguments
-    assert all(Path(name).read_bytes() == MEADOW for name in ("map", "soft", "hard")), arguments
+    result = run_in_shell(arguments, SETUP)
+    assert (result.code, result.stdout) == (code, "") and message in result.stderr, result
+    assert result.files_after == result.files_before, f"a file has changed after {arguments}"
 
 
 NAMES = ["map", '"$PWD"/map', "soft", "hard", "here/map"]
@@ -42,16 +31,3 @@ for source in [*NAMES, "/dev/stdin < map"]:
 # These only look like the map's path, and lead nowhere.
 for name in ["map/", "missing/../map"]:
     refused(f"--map map --out {name}", 1, name)
-
-# Whatever the file is called, its pages are well-formed XML.
-for name, shown in [
-    ("é <&> 'x'".encode(), "é <&> 'x'"),
-    (b"a\x01\n\xef\xbf\xbf", "a\ufffd\ufffd\ufffd"),
-    (b"caf\xe9", "caf\ufffd"),
-]:
-    os.link(b"map", name)
-    command = [os.environ["PROGRAM"], "--map", b"here/" + name, "--out", "puzzle", "--key", "key"]
-    subprocess.run(command, check=True, timeout=60)
-    for page in ("puzzle", "key"):
-        footer = [line.text for line in ElementTree.parse(page).getroot()[-2:]]
-        assert footer == [f"Map {shown}", "check F0063795 · width 8 · height 8 · 5 herders"], footer

@@ -1,9 +1,8 @@
 #!/usr/bin/env python3
 """Sends the pages through a real shell's redirections, which the simulated machine doesn't have."""
 import itertools
-import subprocess
-import tempfile
-from pathlib import Path
+
+from helpers import run_in_shell
 
 WAYS = {
     "name": "{option} {place}",
@@ -15,7 +14,7 @@ WAYS = {
 }
 
 # Each makes the places a and b. What a pipe carries ends up in a file of the place's name.
-SETUPS = {
+PLACES = {
     "new file": "",
     "old file": "touch a b",
     "pipe": """
@@ -26,34 +25,24 @@ SETUPS = {
 }
 
 
-def run(kind, arguments, setup=""):
+def deliver(kind, arguments, setup=""):
     """Returns the exit code, the messages, and what arrived in a and in b."""
-    script = f"""
-        ln -s a link-a; ln -s b link-b
-        {SETUPS[kind]}
-        {setup}
-        "$PROGRAM" --seed 1 {arguments}
-    """
-    with tempfile.TemporaryDirectory() as folder:
-        result = subprocess.run(
-            ["bash", "-c", script], cwd=folder, capture_output=True, text=True, timeout=60
-        )
-        places = [Path(folder, place) for place in "ab"]
-        contents = [place.read_bytes() if place.exists() else b"" for place in places]
-        return (result.returncode, result.stderr, *contents)
+    links = "ln -s a link-a; ln -s b link-b"
+    result = run_in_shell(f"--seed 1 {arguments}", f"{links}\n{setup}", prelude=PLACES[kind])
+    return (result.code, result.stderr, *(result.files_after.get(place, b"") for place in "ab"))
 
 
 def send(kind, key_way, key_place, puzzle_way, puzzle_place):
     key = WAYS[key_way].format(option="--key", place=key_place, fd=3)
     puzzle = WAYS[puzzle_way].format(option="--out", place=puzzle_place, fd=4)
-    return run(kind, f"{key} {puzzle}")
+    return deliver(kind, f"{key} {puzzle}")
 
 
-_, _, KEY, PUZZLE = run("new file", "--key a --out b")
+_, _, KEY, PUZZLE = deliver("new file", "--key a --out b")
 assert b"<title>The Widest Pen: Key<" in KEY and b"<title>Close the Widest Pen<" in PUZZLE
 
 wrong = []
-for kind, key_way, puzzle_way in itertools.product(SETUPS, WAYS, WAYS):
+for kind, key_way, puzzle_way in itertools.product(PLACES, WAYS, WAYS):
     if key_way == "printing":
         continue  # Without --key there's no key.
 
@@ -75,7 +64,7 @@ assert not wrong, "\n".join([*wrong, f"{len(wrong)} cases are wrong"])
 
 # One reader can take the key from a named pipe, and then the puzzle from another.
 IN_TURN = "--key k --out p & cat k > a; cat p > b; wait $!"
-assert run("new file", IN_TURN, "mkfifo k p") == (0, "", KEY, PUZZLE)
+assert deliver("new file", IN_TURN, "mkfifo k p") == (0, "", KEY, PUZZLE)
 
 # While a key waits for its puzzle's reader, another run can save to its name. The last one wins.
 MEANWHILE = """--key a --out p &
@@ -83,4 +72,4 @@ MEANWHILE = """--key a --out p &
     "$PROGRAM" --seed 2 --key a --out b || echo failed >&2
     cat p > b; wait $!
 """
-assert run("new file", MEANWHILE, "mkfifo p") == (0, "", KEY, PUZZLE)
+assert deliver("new file", MEANWHILE, "mkfifo p") == (0, "", KEY, PUZZLE)

@@ -6,11 +6,11 @@ longer fits its puzzle, so mend the program and leave the digest alone.
 """
 import hashlib
 import itertools
-import os
-import subprocess
 from concurrent.futures import ThreadPoolExecutor
 from pathlib import Path
 from xml.etree import ElementTree
+
+from helpers import run
 
 DIGEST_BY_HERDERS = {
     3: "c00d330490fdf66a",
@@ -47,8 +47,7 @@ def digests_for(herders, *flags):
     for width, height in itertools.product(range(8, 17), repeat=2):
         seed = f"{herders}{width:02}{height:02}"
         options = f"--seed {seed} --width {width} --height {height} --herders {herders} --key {key}"
-        command = [os.environ["PROGRAM"], *options.split(), *flags]
-        puzzle = subprocess.check_output(command, timeout=60)
+        puzzle = run(*options.split(), *flags)
         pages.update(puzzle + Path(key).read_bytes())
         digest.update(repr(list(pieces_in(ElementTree.parse(key)))).encode())
 

@@ -1,9 +1,9 @@
 #!/usr/bin/env python3
 """Runs the built program at each extreme of its options, and parses both pages as XML."""
 import itertools
-import os
-import subprocess
 from xml.etree import ElementTree
+
+from helpers import run
 
 
 def scores(page):
@@ -12,8 +12,7 @@ def scores(page):
 
 for width, height, herders in itertools.product((8, 16), (8, 16), (3, 8)):
     options = f"--seed 2027 --width {width} --height {height} --herders {herders}"
-    command = [os.environ["PROGRAM"], *options.split(), "--key", "key.svg"]
-    puzzle = ElementTree.fromstring(subprocess.check_output(command, timeout=60))
+    puzzle = ElementTree.fromstring(run(*options.split(), "--key", "key.svg"))
     key = ElementTree.parse("key.svg").getroot()
 
     shaded = sorted(len(pen) for pen in key.findall(".//*[@class='pen']"))

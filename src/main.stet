@@ -120,4 +120,4 @@ fn command(max_maps: Size) -> u8 {
   }
 }
 
-fn main() -> u8 { command(maker.map_limit) }
+pub fn main() -> u8 { command(maker.map_limit) }

@@ -2,9 +2,9 @@ import file_details
 import server/scenarios {
   CommandResult, main_host, read_file, read_file_bytes, run_command, write_file,
 }
+import ./machine { all_files, run_on, with_tool }
 import ./reader
-
-fn with_tool(scene: fn()) { scenarios.run(main, autostart: false, scene) }
+import ./samples { corner, golden_key, golden_puzzle, meadow, paddock, seed_7 }
 
 test "it prints the puzzle, or saves it with its key" with scenarios {
   puzzle = maker.make(Recipe { seed: 3, width: 9, height: 8, herders: 4 })
@@ -18,9 +18,6 @@ test "it prints the puzzle, or saves it with its key" with scenarios {
     expect read_file("k.svg") == pages.key_page(puzzle, footer).text()
   })
 }
-
-const golden_puzzle: Str = embed "golden/puzzle.svg"
-const golden_key: Str = embed "golden/key.svg"
 
 // This sees what reading a page back can't: its colors, layers and layout. After a change to those,
 // save both pages again with these options, and look at them.
@@ -166,8 +163,6 @@ fn make_places(folder: Str) {
   })
 }
 
-fn all_files() -> Map<Text, List<u8>> { main_host().edit_disk(disk => copy disk.files) }
-
 // Checks that a run saves both of its files or neither, and changes no other. Returns which it was.
 fn saves_both(options: Str, out: Place, key: Place, free_bytes: Int) -> Bool {
   command = "--seed 41 --width 8 --height 8 --herders 3 {options}"
@@ -219,24 +214,6 @@ test "a seed that runs out of maps writes nothing" with scenarios {
   })
 }
 
-const seed_7 = """
-  .#..##...#
-  ..........
-  ...~~.~~~~
-  ..#H~..~~~
-  ..#.~...~~
-  ..#.....~#
-  .#....#...
-  #.........
-  ~##....#..
-  #~##.##...
-  herders 5
-  good 14: E6, E7, F8, H8, E10
-  better 28: F2, I7, H8, E10
-  best 32: D2, G2, J7, I8, E10
-
-  """
-
 test "the text takes the place of the puzzle's page, and the key stays" with scenarios {
   with_tool(() => {
     expect run_command("--seed 7 --text") == CommandResult { stdout: seed_7 }
@@ -263,25 +240,7 @@ const park = """
 
   """
 
-const paddock = """
-  ..~~~~~~..
-  .#......#.
-  .#......#.
-  .#.H......
-  .#......#.
-  .#......#.
-  ..##.###..
-  ..........
-
-  """
-
-const meadow = "........\n........\n........\n...H....\n........\n........\n........\n........\n"
 const crags = "~~~.....\n~.~.....\n~~~.....\n........\n........\n.....##.\n.....H..\n.....#..\n"
-
-fn run_on(map: Str, options: Str) -> CommandResult {
-  write_file("map.txt", map)
-  run_command("--map map.txt {options}")
-}
 
 test "a seed's text, given back, gives the same text" with scenarios {
   text = each(seed_7, park)
@@ -317,19 +276,6 @@ test "of pens that tie for best, the one with the fewest herders is shown" with 
     expect run_on(map, "--text") == CommandResult { stdout: map + medals }
   })
 }
-
-const corner = """
-  .........
-  .........
-  ...#####.
-  ........#
-  ~..#....#
-  ...#....#
-  ...#...H#
-  ...######
-  herders 4
-
-  """
 
 test "a map's file may begin with a byte order mark" with scenarios {
   with_tool(() => {

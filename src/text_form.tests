@@ -1,16 +1,8 @@
 import ./maker { Recipe }
+import ./samples { paddock }
 import ./sketch { sketch }
 
-const rows: List<Text> = [
-  "..~~~~~~..",
-  ".#......#.",
-  ".#......#.",
-  ".#.H......",
-  ".#......#.",
-  ".#......#.",
-  "..##.###..",
-  "..........",
-]
+const rows: List<Text> = paddock.lines().map(row => copy row)
 
 fn complaint(lines: [Text]) -> Text {
   _ = parse(lines.join("\n")) catch e { return "{e}" }

@@ -77,6 +77,11 @@ fn labels_in(svg: Str) -> List<Label> {
 // Returns everything that's written, in order.
 pub fn texts_in(svg: Str) -> List<Text> { labels_in(svg).map(label => label.words) }
 
+// Returns the lines at the foot of a page.
+pub fn footer_in(page: Str) -> List<Text> {
+  page.lines().filter(line => line.contains(`font-size="12"`)).flat_map(texts_in)
+}
+
 // Returns a cell's name, by the letter above its column and the number left of its row.
 pub fn name_in(map: Str, grid: Grid, cell: Cell) -> Text {
   labels = labels_in(map)

@@ -1,6 +1,7 @@
 // The command with --round.
 import server/scenarios { CommandResult, read_file, run_command }
 import ./machine { run_on, with_tool }
+import ./reader { footer_in }
 import ./samples { corner, meadow, seed_7 }
 
 const rounded_28 = """
@@ -147,20 +148,25 @@ test "both pages have the rounded scores, and their footers say so" with scenari
     key = read_file("k.svg") else panic("the key is saved")
     for page in [question, key] {
       expect [`"good">15<`, `"better">25<`, `"best">31<`].all(score => page.contains(score))
-      expect page.contains(">Seed 28 · width 10 · height 10 · 5 herders · rounded<")
+      expect footer_in(page) == ["Seed 28 · width 10 · height 10 · 5 herders · rounded"]
     }
 
     expect key.contains(">Herders on G2, H3<") and key.contains(">Herders on I1, I7<")
   })
 }
 
+// Returns the page with its footer marked as rounded, and no other change.
+fn marked(page: Str) -> Text {
+  [_, options] = footer_in(page) else panic("a map's footer has two lines")
+  page.replace(options, "{options} · rounded")
+}
+
 test "where no score is rounded, only the footers change" with scenarios {
   with_tool(() => {
     usual = run_on(meadow, "--herders 6 --key usual.svg").stdout
-    (plain, marked) = (" · 6 herders<", " · 6 herders · rounded<")
     expect run_on(meadow, "--herders 6 --round --key k.svg")
-      == CommandResult { stdout: usual.replace(plain, marked) }
-    expect read_file("usual.svg") is some(key) and read_file("k.svg") == key.replace(plain, marked)
+      == CommandResult { stdout: marked(usual) }
+    expect read_file("usual.svg") is some(key) and read_file("k.svg") == marked(key)
   })
 }
 

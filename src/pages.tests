@@ -1,3 +1,4 @@
+import ./field { Cell, Field }
 import ./maker { Recipe, make }
 import ./model
 import ./reader { field_in, herders_in, name_in, numbered_in, shaded_in, texts_in }
@@ -6,6 +7,18 @@ import ./sketch { sketch }
 fn printed_score(svg: Str, medal: Str) -> Int {
   rest = svg.cut_text("class=\"{medal}\">").1 else panic("the page has that medal")
   rest.cut('<').0.to_int() else panic("a score is a number")
+}
+
+// Plays the herders from one of the key's maps on the field, and expects the pen that's shaded
+// there and the score that both pages print. Returns those herders.
+fn replay(map: Str, field: Field, question: Str, medal: Str) -> List<Cell> {
+  herders = herders_in(map, field.grid)
+  shaded = shaded_in(map, field.grid)
+  expect field_in(map, field.grid) == field
+  expect herders.all(cell => field.ground[cell] == :grass and cell != field.herd)
+  expect model.pasture(field, herders) == shaded
+  expect printed_score(question, medal) == printed_score(map, medal) == shaded.size
+  herders
 }
 
 test "playing the key's herders on the printed map gives each printed score" {
@@ -19,14 +32,8 @@ test "playing the key's herders on the printed map gives each printed score" {
   [_, best, good, better] =
     key.split_text(`<g class="map"`).list() else panic("the key has three maps")
   for (medal, map) in [("good", good), ("better", better), ("best", best)] {
-    herders = herders_in(map, grid)
-    shaded = shaded_in(map, grid)
-    expect field_in(map, grid) == field
+    herders = replay(map, field, question, medal)
     expect herders.size <= recipe.herders
-    expect herders.all(cell => field.ground[cell] == :grass and cell != field.herd)
-    expect model.pasture(field, herders) == shaded
-    expect printed_score(question, medal) == shaded.size
-    expect printed_score(map, medal) == shaded.size
 
     names = herders.sorted().map(cell => picture.cell_name(grid, cell))
     expect map.contains(">Herders on {names.join(", ")}<")
@@ -110,10 +117,7 @@ test "a page shows just the medals that its puzzle has, with no gap for the othe
     expect question.contains(">{medal.title}<") == names.contains(medal.name)
     expect key.contains(">{medal.title}<") == names.contains(medal.name)
     map = maps.first_where(map => map.contains(">{medal.title}<")) else continue
-    shaded = shaded_in(map, field.grid)
-    expect field_in(map, field.grid) == field
-    expect model.pasture(field, herders_in(map, field.grid)) == shaded
-    expect printed_score(question, medal.name) == printed_score(map, medal.name) == shaded.size
+    expect replay(map, field, question, medal.name).size <= 3
   }
 }
 

@@ -6,8 +6,7 @@
 import ./bits { Bits }
 import ./field { Cell, Field }
 import ./legs { Leg, Survey, herd_bonus, starts_of }
-import ./pen { Pen }
-import ./puzzle { has_idle_herder, needs_every_herder, points }
+import ./pen { Pen, has_idle_herder, needs_every_herder, points }
 import ./search { routes_from_herd }
 
 pub data Wanted { field: Field, allowed: Size, low: Int, high: Int }

@@ -14,6 +14,11 @@ pub fn Grid.row(self, cell: Cell) -> Int { cell / @width }
 
 pub fn Grid.column(self, cell: Cell) -> Int { cell % @width }
 
+// A cell's name is its column's letter and its row's number, such as C7.
+pub fn Grid.cell_name(self, cell: Cell) -> Text { "{column_name(@column(cell))}{@row(cell) + 1}" }
+
+pub fn column_name(column: Int) -> Char { Char(u8(Int('A') + column)) }
+
 pub spec fn Grid.has(self, cell: Cell) -> Bool { 0 <= cell < @width * @height }
 
 // Whether two cells share a side.

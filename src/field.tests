@@ -26,3 +26,8 @@ test "only grass on the map is grass" {
   field = sketch("#H~.")
   expect [-1, 0, 1, 2, 3, 4].filter(cell => field.is_grass(cell)) == [1, 3]
 }
+
+test "a cell is named by its column and its row" {
+  grid = Grid { width: 5, height: 3 }
+  expect [0, 4, 5, 14].map(cell => grid.cell_name(cell)) == ["A1", "E1", "A2", "E3"]
+}

@@ -3,8 +3,8 @@ part proofs/maker
 
 import random { Rng }
 import ./field { Cell, Field, Grid, Ground }
-import ./pen { can_reach, roam }
-import ./puzzle { Puzzle, has_medals_in_range, has_one_answer, points }
+import ./pen { can_reach, points, roam }
+import ./puzzle { Puzzle, has_medals_in_range, has_one_answer }
 import ./search { find_pens }
 import ./shares { better_share, good_share }
 

@@ -1,6 +1,5 @@
 // A puzzle's medals. The pages and the text all take them from here, so they can't disagree.
 import ./pen { Pen }
-import ./picture
 import ./puzzle { Puzzle }
 
 pub table Medal | title: Str | color: Str | stars: Str {
@@ -27,5 +26,5 @@ fn pen_for(puzzle: Puzzle, medal: Medal) -> Pen? {
 
 // Where the herders stand, in reading order, such as "F2, I7, H8".
 pub fn herder_names(pen: Pen) -> Text {
-  pen.herders.sorted().map(cell => picture.cell_name(pen.field.grid, cell)).join(", ")
+  pen.herders.sorted().map(cell => pen.field.grid.cell_name(cell)).join(", ")
 }

@@ -35,7 +35,7 @@ test "playing the key's herders on the printed map gives each printed score" {
     herders = replay(map, field, question, medal)
     expect herders.size <= recipe.herders
 
-    names = herders.sorted().map(cell => picture.cell_name(grid, cell))
+    names = herders.sorted().map(cell => grid.cell_name(cell))
     expect map.contains(">Herders on {names.join(", ")}<")
   }
 

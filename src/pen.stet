@@ -71,10 +71,27 @@ pub fn Pen.close(field: Field, herders: [Cell]) -> Pen? {
   Pen { field, herders, inside }
 }
 
+pub spec fn points(pen: Pen) -> Int { score_of(pen.field, pen.herders) }
+
 pub fn Pen.score(self) -> Size {
   claim result == score_of(@field, @herders)
 
   @inside.count(is_inside => is_inside)
+}
+
+pub spec fn needs_every_herder(pen: Pen) -> Bool {
+  every idle in pen.herders {
+    not is_answer(pen.field, pen.herders.filter(cell => cell != idle))
+  }
+}
+
+// A pen that would hold without one of its herders looks like a mistake in the key.
+pub fn has_idle_herder(pen: Pen) -> Bool {
+  claim result == not needs_every_herder(pen)
+
+  pen.herders.any(
+    idle => Pen.close(pen.field, pen.herders.filter(cell => cell != idle)) is not none
+  )
 }
 
 // Returns whether the herd can walk to each cell.

@@ -1,6 +1,6 @@
 // Draws a map as SVG.
 import markup
-import ./field { Cell, Direction, Field, Grid }
+import ./field { Cell, Direction, Field, Grid, column_name }
 import ./pen { Pen }
 
 // A page has to include these once. Each is drawn to fill one cell.
@@ -52,13 +52,6 @@ pub fn draw_labels(grid: Grid) -> Html {
 
   "<g font-size='32' text-anchor='middle' fill='#5c6b52'>{labels}</g>\n"
 }
-
-// A cell's name by those labels, such as C7.
-pub fn cell_name(grid: Grid, cell: Cell) -> Text {
-  "{column_name(grid.column(cell))}{grid.row(cell) + 1}"
-}
-
-fn column_name(column: Int) -> Char { Char(u8(Int('A') + column)) }
 
 fn pasture(pen: Pen) -> List<Cell> {
   List.filled_by(pen.inside.size, cell => Int(cell)).filter(cell => pen.inside[cell])

@@ -19,15 +19,11 @@ test "a pen is shaded and counted up to its herder" {
   expect draw_count(pen) is [_, last] and last.text().contains(">3</text>")
 }
 
-test "a cell is named by its column and its row" {
-  expect [0, 4, 5, 14].map(cell => cell_name(lane().grid, cell)) == ["A1", "E1", "A2", "E3"]
-}
-
 test "the labels around a map give every cell its name" {
   grid = Grid { width: each(8, 16), height: each(8, 16) }
   labels = draw_labels(grid).text()
   for cell in 0..grid.width * grid.height {
-    expect name_in(labels, grid, cell) == cell_name(grid, cell)
+    expect name_in(labels, grid, cell) == grid.cell_name(cell)
   }
 }
 

@@ -3,7 +3,10 @@ part proofs/puzzle
 
 import ./fences { Wanted }
 import ./field { Cell, Field }
-import ./pen { Pen, Walk, can_reach, covers, is_answer, is_walk_to, score_of }
+import ./pen {
+  Pen, Walk, can_reach, covers, has_idle_herder, is_answer, is_walk_to, needs_every_herder, points,
+  score_of,
+}
 import ./search { are_different, find_pens, is_fewest, routes_from_herd }
 import ./shares { Share, better_share, good_share }
 
@@ -76,14 +79,6 @@ pub spec fn ties_with(best: Pen, rival: [Cell]) -> Bool {
 
 pub spec fn are_same_cells(a: [Cell], b: [Cell]) -> Bool {
   (every cell in a { b.has(cell) }) and every cell in b { a.has(cell) }
-}
-
-pub spec fn points(pen: Pen) -> Int { score_of(pen.field, pen.herders) }
-
-pub spec fn needs_every_herder(pen: Pen) -> Bool {
-  every idle in pen.herders {
-    not is_answer(pen.field, pen.herders.filter(cell => cell != idle))
-  }
 }
 
 // The maker can try another map, so this is stricter than `Puzzle.as_drawn`. It returns none unless
@@ -212,15 +207,6 @@ fn Puzzle.rounded_pen(self, usual: Pen, share: Share) -> Pen? {
   }
 
   none
-}
-
-// A pen that would hold without one of its herders looks like a mistake in the key.
-pub fn has_idle_herder(pen: Pen) -> Bool {
-  claim result == not needs_every_herder(pen)
-
-  pen.herders.any(
-    idle => Pen.close(pen.field, pen.herders.filter(cell => cell != idle)) is not none
-  )
 }
 
 fn nearest(pens: [Pen], score: Int) -> Pen? {

@@ -1,6 +1,7 @@
 // A set of numbers modulo 512. Unlike a BitSet, it can be shifted, and it never allocates.
 
 const words = 8
+pub const capacity = 64 * words
 
 pub type Bits { bits: [u64; words] }
 

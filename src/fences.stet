@@ -8,10 +8,13 @@ import ./field { Cell, Field }
 import ./legs { Leg, Survey, herd_bonus, starts_of }
 import ./pen { Pen, has_idle_herder, needs_every_herder, points }
 import ./search { routes_from_herd }
+import ./sizes { max_cells }
 
 pub data Wanted { field: Field, allowed: Size, low: Int, high: Int }
-  // A Bits has room for every score, with the herd's bonus and without.
-  where field.ground.size <= herd_bonus, not field.grid.is_edge(field.herd)
+  where field.ground.size <= max_cells, not field.grid.is_edge(field.herd)
+
+// A Bits has room for every score, with the herd's bonus and without.
+claim herd_bonus + max_cells <= bits.capacity
 
 pub spec fn is_wanted(wanted: Wanted, pen: Pen) -> Bool {
   pen.field == wanted.field

@@ -5,9 +5,11 @@
 // a wall below the walker adds the grass above that wall, and a wall above takes that away.
 import ./field { Cell, Direction, Field }
 import ./pen { roam }
+import ./sizes { max_cells }
 
 // The herd's cell counts this much extra, which tells a walk round the herd from any other loop.
-pub const herd_bonus = 256
+// It's more than any pen's area.
+pub const herd_bonus = max_cells
 
 pub data Pose { cell: Cell, facing: Direction }
 

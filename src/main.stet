@@ -5,10 +5,11 @@ import cli
 import io
 import ./clashes { would_change_map, would_log_to_map, would_share_file }
 import ./footer { Source, footer_of }
-import ./maker { Herders, Recipe, Side }
+import ./maker { Recipe }
 import ./pages
 import ./puzzle { Puzzle }
 import ./saving { Stop, write_page, write_pair }
+import ./sizes { Herders, Side }
 import ./text_form
 
 const program = "widest-pen"

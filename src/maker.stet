@@ -7,9 +7,7 @@ import ./pen { can_reach, points, roam }
 import ./puzzle { Puzzle, has_medals_in_range, has_one_answer }
 import ./search { find_pens }
 import ./shares { better_share, good_share }
-
-pub type Side = Int where 8 <= it <= 16
-pub type Herders = Int where 3 <= it <= 8
+import ./sizes { Herders, Side }
 
 // All that's needed to make the same puzzle again.
 pub data Recipe { seed: u64, width: Side, height: Side, herders: Herders }

@@ -9,6 +9,7 @@ import ./pen {
 }
 import ./search { are_different, find_pens, is_fewest, routes_from_herd }
 import ./shares { Share, better_share, good_share }
+import ./sizes { max_cells }
 
 pub type Puzzle {
   pub readonly allowed: Size,
@@ -117,7 +118,7 @@ pub Unplayable is Shown {
 
 // Makes a puzzle of any map that needs herders and can be closed, with the medals that it has.
 pub fn Puzzle.as_drawn(field: Field, allowed: Size) -> Puzzle {
-  require field.ground.size <= 16 * 16, not field.grid.is_edge(field.herd)
+  require field.ground.size <= max_cells, not field.grid.is_edge(field.herd)
   claim if succeeds {
     result.best.field == field and result.allowed == allowed and not is_answer(field, [])
   }

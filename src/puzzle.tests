@@ -1,6 +1,7 @@
 import ./maker
 import ./medals { awards_of }
 import ./model
+import ./sizes { Herders }
 import ./sketch { scatter, sketch }
 
 // Each herder more lets the herd into one more meadow.
@@ -91,7 +92,7 @@ test "the ties, and the one that's shown, are those that trying every placement 
   expect maps_with_ties >= 10
 }
 
-test "a medal is left out only when no pen could have it" (seed: u64, allowed: maker.Herders) {
+test "a medal is left out only when no pen could have it" (seed: u64, allowed: Herders) {
   set_time_limit(120s)
   field = scatter(seed, 8, 7)
   puzzle = Puzzle.as_drawn(field, allowed) catch _ { return }
@@ -131,7 +132,7 @@ fn expect_rounding(usual: Puzzle, scores: [Int]) {
   }
 }
 
-test "rounding agrees with listing every pen" (seed: u64, allowed: maker.Herders) {
+test "rounding agrees with listing every pen" (seed: u64, allowed: Herders) {
   set_time_limit(120s)
   field = scatter(seed, 8, 7)
   usual = Puzzle.as_drawn(field, allowed) catch _ { return }

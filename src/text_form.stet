@@ -3,9 +3,9 @@ part proofs/text_form
 
 import crc
 import ./field { Cell, Field, Grid, Ground }
-import ./maker { Herders, Side }
 import ./medals { Medal, awards_of, herder_names }
 import ./puzzle { Puzzle }
+import ./sizes { Herders, Side, max_herders, max_side, min_herders, min_side }
 
 pub fn write(puzzle: Puzzle) -> Text {
   var text = rows_of(puzzle.best.field)
@@ -86,8 +86,8 @@ pub fn parse(text: [u8]) -> OwnMap {
 
       herders = parse_herders(content, line)
     } else {
-      if rows.size == 16 {
-        fail BadMap { line, problem: "a map can't have more than 16 rows" }
+      if rows.size == max_side {
+        fail BadMap { line, problem: "a map can't have more than {max_side} rows" }
       }
 
       rows.push(parse_row(content, line))
@@ -103,7 +103,10 @@ fn parse_herders(content: [u8], line: Int) -> Herders {
     return herders
   }
 
-  fail BadMap { line, problem: "expected `herders N`, where N is from 3 to 8" }
+  fail BadMap {
+    line,
+    problem: "expected `herders N`, where N is from {min_herders} to {max_herders}",
+  }
 }
 
 fn parse_row(symbols: [u8], line: Int) -> Row {
@@ -145,11 +148,13 @@ fn grid_of(rows: [Row]) -> Grid {
 
   width = Side.of(length) else fail BadMap {
     line: usual.line,
-    problem: "a row needs 8 to 16 cells, but this has {length}",
+    problem: "a row needs {min_side} to {max_side} cells, but this has {length}",
   }
 
-  height = Side.of(rows.size)
-    else fail BadMap { line: none, problem: "a map needs 8 to 16 rows, but this has {rows.size}" }
+  height = Side.of(rows.size) else fail BadMap {
+    line: none,
+    problem: "a map needs {min_side} to {max_side} rows, but this has {rows.size}",
+  }
 
   Grid { width, height }
 }

@@ -12,8 +12,8 @@ import ./sizes { Herders, Side }
 // All that's needed to make the same puzzle again.
 pub data Recipe { seed: u64, width: Side, height: Side, herders: Herders }
 
-// These are the limits in NOTES.md. They share no number or test with the code that keeps them, so
-// that a slip there breaks a proof.
+// These are the limits that README.md and NOTES.md give for a seed's puzzle. They share no number
+// or test with the code that keeps them, so that a slip there breaks a proof.
 pub spec fn has_fair_scores(puzzle: Puzzle) -> Bool {
   field = puzzle.best.field
   5 * points(puzzle.best) >= field.ground.size

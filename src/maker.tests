@@ -71,7 +71,7 @@ test "with no herders, the herd can reach all the grass, and escapes" {
 
 type Narrow = Side where it <= 10
 
-test "any seed's puzzle keeps to the limits in NOTES.md" (
+test "any seed's puzzle keeps to the limits in README.md" (
   seed: u64,
   width: Narrow,
   height: Narrow,
